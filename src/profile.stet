@@ -1,0 +1,66 @@
+// A road's height profile: surveyed points, with a straight grade from each to the next.
+import ./units { Elevation, Station }
+
+pub type Point = (Station, Elevation)
+
+pub type Profile = List<Point>
+  where it.size >= 2 and stations_rise(it), "needs at least two points, with rising stations"
+
+// An elevation in thousandths of a foot, so that sight lines can be compared exactly.
+pub type Level = Int where -100_000_000 <= it <= 100_000_000
+
+// The way that a driver is traveling: toward higher stations, or toward lower ones.
+pub type Heading = up | down
+
+// Measures a road as an approaching driver would, in feet before the station `end`.
+pub data Ruler { end: Station, heading: Heading }
+
+pub fn Ruler.station(self, feet_before: Int) -> Int {
+  match @heading {
+    :up => @end - feet_before
+    :down => @end + feet_before
+  }
+}
+
+// This is negative for a station that's past the end.
+pub fn Ruler.feet_before(self, station: Station) -> Int {
+  claim @station(result) == station
+
+  match @heading {
+    :up => @end - station
+    :down => station - @end
+  }
+}
+
+fn stations_rise(points: [Point]) -> Bool {
+  every index in 1..points.size { points[index - 1].0 < points[index].0 }
+}
+
+// Rounds down to a whole Level. Returns none where the road wasn't surveyed.
+fn level_at(profile: Profile, station: Int) -> Level? {
+  claim (result is not none) == (profile[0].0 <= station <= profile[profile.size - 1].0)
+
+  if station < profile[0].0 or station > profile[profile.size - 1].0 { return none }
+  index = 1 + profile[1..].partition_point(point => point.0 < station)
+  (from, from_elevation) = profile[index - 1]
+  (to, to_elevation) = profile[index]
+  rise = to_elevation.units - from_elevation.units
+  from_elevation.units + (rise * (station - from)).floor_div(to - from)
+}
+
+// Returns the pavement's level at each whole foot, from the ruler's end back to `feet` before it.
+// The list stops short where the survey does.
+pub fn ground(profile: Profile, ruler: Ruler, feet: Size) -> List<Level> {
+  // No level is made up for road that wasn't surveyed.
+  claim every foot in 0..result.size {
+    profile[0].0 <= ruler.station(foot) <= profile[profile.size - 1].0
+  }
+
+  var levels = List<Level>()
+  for foot in 0..feet + 1 {
+    level = level_at(profile, ruler.station(foot)) else break
+    levels.push(level)
+  }
+
+  levels
+}
