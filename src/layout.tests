@@ -1,0 +1,39 @@
+const example: Str = embed "../examples/ridge-road.json"
+
+fn changed(from: Str, to: Str) -> Layout { json.decode_strict<Layout>(example.replace(from, to)) }
+
+fn refusal(from: Str, to: Str) -> Text {
+  _ = changed(from, to) catch e { return "{e}" }
+  "accepted"
+}
+
+test "side traffic joins the queue on its own side, and all of it shares the lane" {
+  layout = json.decode_strict<Layout>(example)
+  expect layout.vph_at_flagger(:up) == 420
+  expect layout.vph_at_flagger(:down) == 260 + 30
+  expect layout.total_vph() == 420 + 260 + 20 + 30
+}
+
+fn heading_from_junction(station: Int) -> Heading? {
+  layout = changed(`"junction": 3500`, "\"junction\": {station}")
+  layout.heading_from(layout.side_roads[0])
+}
+
+test "the work zone includes both flaggers' stations" {
+  expect heading_from_junction(2999) == :up
+  expect heading_from_junction(each(3000, 3800)) is none
+  expect heading_from_junction(3801) == :down
+}
+
+test "a layout that makes no sense is refused" {
+  expect refusal("3800", "3000") == "up.flagger has to be at a lower station than down.flagger"
+  expect refusal(`4300,`, `4300, "flagger": 20,`)
+    == "only a side road inside the work zone can have a flagger"
+  expect refusal(`3500,`, `3500, "flagger": -1,`) == `"side_roads[0].flagger": must be at least 0`
+  expect refusal("[2400,", each("[2300,", "[2299,"))
+    == `"profile": needs at least two points, with rising stations`
+  expect refusal(", [800, 502.0]", "")
+    == `"side_roads[0].profile": needs at least two points, with rising stations`
+  expect refusal("1950", "1950.5") == `"up.signs[0].at": must be a whole number`
+  expect refusal(`"vph": 420`, `"vph": -1`) == `"up.vph": must be 0 to 100000`
+}
