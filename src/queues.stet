@@ -1,0 +1,81 @@
+// Estimates queues. In one cycle, each direction of the main road and each side road inside the
+// work zone gets a turn, and after each turn everyone waits for the lane to empty.
+import ./layout { Layout }
+import ./tables { CycleSeconds, QueueRules }
+import ./units { Mph }
+
+const seconds_per_hour = 3600
+const feet_per_mile = 5280
+
+pub data Flow {
+  arriving_vph: Int,
+  capacity_vph: Int,             // the most that the agency's longest cycle can clear
+  cycle_seconds: CycleSeconds?,  // none if the queues would grow without end
+}
+
+fn crossing_seconds(feet: Int, mph: Mph) -> Int {
+  (feet * seconds_per_hour).ceil_div(mph * feet_per_mile)
+}
+
+// The part of each cycle in which nobody may enter the lane. A side road's turn is charged for the
+// whole zone too, since its drivers may leave by either end.
+fn idle_seconds(site: Layout, rules: QueueRules) -> Int {
+  claim result >= 2
+
+  turns = 2 + site.side_roads.count(road => site.heading_from(road) is none)
+  turns * (crossing_seconds(site.zone_ft(), site.zone_mph) + rules.changeover_seconds)
+}
+
+// All that arrives during a cycle gets through in the part of it that isn't idle.
+spec fn clears(cycle: Int, arriving_vph: Int, idle: Int, rules: QueueRules) -> Bool {
+  arriving_vph * cycle <= rules.lane_vph * (cycle - idle)
+}
+
+fn shortest_cycle(arriving_vph: Int, idle: Int, rules: QueueRules) -> CycleSeconds? {
+  require arriving_vph >= 0, idle >= 1
+
+  claim if result is some(cycle) {
+    cycle <= rules.longest_cycle_seconds and clears(cycle, arriving_vph, idle, rules)
+  }
+
+  claim every other in 1..=rules.longest_cycle_seconds {
+    if clears(other, arriving_vph, idle, rules) { result is some(cycle) and cycle <= other }
+  }
+
+  spare_vph = rules.lane_vph - arriving_vph
+  if spare_vph <= 0 { return none }
+  seconds = (idle * rules.lane_vph).ceil_div(spare_vph)
+  if seconds > rules.longest_cycle_seconds { return none }
+  seconds
+}
+
+pub fn flow(site: Layout, rules: QueueRules) -> Flow {
+  // Taking turns never clears as much as the lane would carry one way.
+  claim if result.cycle_seconds is not none { site.total_vph() < rules.lane_vph }
+
+  // The capacity in the report is exactly where the verdict changes.
+  claim if site.total_vph() > 0 {
+    (result.cycle_seconds is none) == (site.total_vph() > result.capacity_vph)
+  }
+
+  idle = idle_seconds(site, rules)
+  flowing_seconds = max(rules.longest_cycle_seconds - idle, 0)
+  Flow {
+    arriving_vph: site.total_vph(),
+    capacity_vph: rules.lane_vph * flowing_seconds / rules.longest_cycle_seconds,
+    cycle_seconds: shortest_cycle(site.total_vph(), idle, rules),
+  }
+}
+
+// How far back a queue reaches. Vehicles keep joining the back after the front has begun to move,
+// so it holds a whole cycle's arrivals. Even on a road counted at zero, someone may have to stop.
+pub fn length_ft(vph: Int, cycle: CycleSeconds, rules: QueueRules) -> Int {
+  require vph >= 0
+
+  claim result >= rules.feet_per_vehicle
+  claim result * seconds_per_hour * 100
+    >= vph * cycle * rules.surge_percent * rules.feet_per_vehicle
+
+  vehicles = (vph * cycle * rules.surge_percent).ceil_div(seconds_per_hour * 100)
+  max(vehicles, 1) * rules.feet_per_vehicle
+}

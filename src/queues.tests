@@ -1,0 +1,30 @@
+import ./samples { ridge_road, sample_tables }
+
+// Three turns each lose 22 s to cross 800 ft, and 8 s to change over. 90 * 1500 / 770 is 175.3.
+test "a cycle and its queues, worked by hand" {
+  rules = sample_tables().queues
+  expect flow(ridge_road(), rules)
+    == Flow { arriving_vph: 730, capacity_vph: 1275, cycle_seconds: 176 }
+  expect length_ft(420, 176, rules) == 31 * 25
+  expect length_ft(400, 180, rules) == 30 * 25
+  expect length_ft(0, 176, rules) == 25
+}
+
+test "one vehicle an hour over capacity is too many, even from a side road" {
+  var site = ridge_road()
+  site.up.vph += 1275 - 730
+  expect flow(site, sample_tables().queues).cycle_seconds == 600
+  site.side_roads[each(0, 1)].vph += 1
+  expect flow(site, sample_tables().queues).cycle_seconds is none
+}
+
+test "a full lane leaves no time to change direction" {
+  expect shortest_cycle(each(1500, 1501), 2, sample_tables().queues) is none
+}
+
+test "a zone that takes more than the longest cycle to cross clears nothing" {
+  site = ridge_road()
+  long = Layout { ..site, down: layout.Direction { ..site.down, flagger: 30_000 } }
+  expect flow(long, sample_tables().queues)
+    == Flow { arriving_vph: 730, capacity_vph: 0, cycle_seconds: none }
+}
