@@ -1,5 +1,5 @@
 // Describes the drive toward the work zone from each way in: its signs, its ground and its queue.
-import ./layout { Layout, Sign }
+import ./layout { Layout, SideRoad, Sign }
 import ./profile { Heading, Profile, Ruler }
 import ./queues
 import ./sight { View }
@@ -34,17 +34,29 @@ pub data Signing { track: Track, row: Row, placed: List<Placed>, uncounted: List
 // The part of an approach that's on one road, in feet back from its end.
 pub data Leg {
   track: Track,
+  end: End,
   view: View,
   stopped_ft: Int,  // a vehicle may be stopped anywhere up to here
   length_ft: Int,   // the profile has to reach this far
 }
+
+// What drivers come to at the end of a leg. `open_lane` is the work zone, with nobody to stop them.
+pub type End = flagger | junction | open_lane
 
 // What all the approaches of one layout are built from.
 data Scene { site: read Layout, agency: read Tables, cycle: CycleSeconds? }
 
 pub fn list(site: Layout, agency: Tables, cycle: CycleSeconds?) -> List<Approach> {
   scene = Scene { site, agency, cycle }
-  [scene.main_road(:up), scene.main_road(:down)]
+  var all: List<Approach> = [scene.main_road(:up), scene.main_road(:down)]
+  for road in site.side_roads {
+    all.push(match site.heading_from(road) {
+      some(heading) => scene.side_road_outside(road, heading)
+      none => scene.side_road_inside(road)
+    })
+  }
+
+  all
 }
 
 fn Scene.main_road(self, heading: Heading) -> Approach {
@@ -57,20 +69,75 @@ fn Scene.main_road(self, heading: Heading) -> Approach {
     kind: :main_road,
     mph: direction.mph,
     signing: signing_on(track, direction.signs, row),
-    legs: [@leg(track, @site.profile, row, queue_ft)],
+    legs: [@leg(track, :flagger, @site.profile, row, queue_ft)],
     queue_end: queue_ft.map(feet => track.spot(feet)),
   }
+}
+
+fn Scene.side_road_inside(self, road: SideRoad) -> Approach {
+  row = @agency.row(:side_road_inside, road.mph)
+  track = Track { road: :side, ruler: Ruler { end: road.flagger else 0, heading: :down } }
+  end: End = if road.flagger is none { :open_lane } else { :flagger }
+  queue_ft = @queue_ft(road.vph)
+  Approach {
+    name: road.name,
+    kind: :side_road_inside,
+    mph: road.mph,
+    signing: signing_on(track, road.signs, row),
+    legs: [@leg(track, end, road.profile, row, queue_ft)],
+    queue_end: queue_ft.map(feet => track.spot(feet)),
+  }
+}
+
+// These drivers turn onto the main road, and then drive what's left of its approach.
+fn Scene.side_road_outside(self, road: SideRoad, heading: Heading) -> Approach {
+  row = @agency.row(:side_road_outside, road.mph)
+  through = @main_road(heading)
+  junction_ft = @site.ruler(heading).feet_before(road.junction)
+  track = Track { road: :side, ruler: Ruler { end: 0, heading: :down }, onward_ft: junction_ft }
+  own_signing = signing_on(track, road.signs, row)
+  passed = through.signing.placed.filter(sign => sign.feet < junction_ft)
+  var approach = Approach {
+    name: road.name,
+    kind: :side_road_outside,
+    mph: road.mph,
+    signing: Signing { ..through.signing, placed: passed, uncounted: [] },
+    legs: through.legs.map(leg => leg.joined_at(junction_ft)),
+    queue_end: through.queue_end,
+  }
+
+  misses_a_sign = through.signing.placed.any(sign => not passed.any(seen => seen.rank == sign.rank))
+  is_blocked = not (through.queue_end is some(end) and end.to_go_ft < junction_ft)
+  if not misses_a_sign and not is_blocked and own_signing.placed.is_empty() { return approach }
+
+  // While the main road's queue stands across the junction, another one forms on the side road.
+  queue_ft = if is_blocked { @queue_ft(road.vph) } else { none }
+  if is_blocked { approach.queue_end = queue_ft.map(feet => track.spot(feet)) }
+  approach.signing = own_signing
+  approach.legs.insert(0, @leg(track, :junction, road.profile, row, queue_ft))
+  approach
 }
 
 fn Scene.queue_ft(self, vph: Int) -> Int? { queues.length_ft(vph, try @cycle, @agency.queues) }
 
 // With no length for the queue, only the end of the leg has to be seen.
-fn Scene.leg(self, track: Track, points: Profile, row: Row, queue_ft: Int?) -> Leg {
+fn Scene.leg(self, track: Track, end: End, points: Profile, row: Row, queue_ft: Int?) -> Leg {
   stopped_ft = queue_ft else 0
   length_ft = stopped_ft + row.sight_ft
   ground = profile.ground(points, track.ruler, length_ft)
   view = View { ground, eye_height: @agency.heights.eye_ft, sight_ft: row.sight_ft }
-  Leg { track, view, stopped_ft, length_ft }
+  Leg { track, end, view, stopped_ft, length_ft }
+}
+
+// The part of this leg that's driven by someone who joins it `feet` before its end.
+fn Leg.joined_at(self, feet: Size) -> Leg {
+  Leg {
+    track: @track,
+    end: @end,
+    view: View { ..@view, ground: @view.ground.first_items(feet + 1) },
+    stopped_ft: min(@stopped_ft, feet),
+    length_ft: min(@length_ft, feet),
+  }
 }
 
 fn signing_on(track: Track, posted: [Sign], row: Row) -> Signing {

@@ -11,6 +11,7 @@ pub type Problem =
   | sign(signs.Fault)
   | endless_queue
   | late_warning(first_sign: Spot, queue_end: Spot)
+  | no_flagger
   | hidden_flagger(Track, Block)
   | hidden_queue(Track, BlindSpot)
   | unsurveyed(from: Spot, to: Spot)
@@ -53,8 +54,12 @@ fn queue_problem(approach: Approach) -> Problem? {
 
 fn leg_problems(leg: Leg, heights: Heights) -> List<Problem> {
   var found = List<Problem>()
-  for spot in leg.view.blind_spots(heights.flagger_ft, 0) {
-    found.push(:hidden_flagger(leg.track, spot.worst))
+  match leg.end {
+    :flagger => for spot in leg.view.blind_spots(heights.flagger_ft, 0) {
+      found.push(:hidden_flagger(leg.track, spot.worst))
+    }
+    :open_lane => found.push(:no_flagger)
+    :junction => {}
   }
 
   // A queue grows through every length on the way to its longest, and a short one may be the one

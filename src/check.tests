@@ -1,4 +1,5 @@
-import ./samples { flat_road, sample_tables, series_at }
+import ./layout { SideRoad }
+import ./samples { flat_road, posted, sample_tables, series_at, side_road }
 
 const east = 0
 const west = 1
@@ -66,4 +67,66 @@ test "the profile has to reach a sight distance past the queue" {
   site.profile = [(0, 100.0), (2999, 100.0)]
   expect problems_of(site, east)
     is [:unsurveyed(Spot { station: 3000, .. }, Spot { station: 2315, .. })]
+}
+
+fn side_problems(road: SideRoad, site: Layout = flat_road()) -> List<Problem> {
+  problems_of(Layout { ..site, side_roads: [road] }, 2)
+}
+
+test "a side road inside the zone needs its own flagger, signs and sight lines" {
+  var road = side_road(each(3000, 3400, 3800))
+  expect side_problems(road) == [:no_warning, :no_flagger]
+  expect not passes(Layout { ..flat_road(), side_roads: [road] })
+
+  road.flagger = 20
+  road.signs = posted([(300, "ROAD WORK AHEAD"), (120, "FLAGGER AHEAD")])
+  expect passes(Layout { ..flat_road(), side_roads: [road] })
+  expect side_problems(SideRoad { ..road, flagger: 21 }) is [:sign(:too_close(_, 99, 100))]
+  expect side_problems(SideRoad { ..road, vph: 100 }) is [:late_warning(_, _)]
+  road.profile = [(0, 100.0), (150, 115.0), (2000, 115.0)]
+  expect side_problems(road) is [:hidden_queue(Track { road: :side, .. }, _)]
+}
+
+test "a side road that joins before all the signs needs none of its own" {
+  expect side_problems(side_road(each(100, 1949, 4851))).is_empty()
+}
+
+test "a side road that joins before all the signs shares their faults" {
+  var site = flat_road()
+  site.up.signs = series_at(1951, 2300, 2650)
+  expect side_problems(side_road(100), site) is [:sign(:too_close(_, 349, 350))]
+}
+
+test "a side road that joins at or after the first sign needs a warning" {
+  var road = side_road(each(1950, 2500, 2999, 3801, 4850))
+  expect side_problems(road) == [:no_warning]
+  road.signs = posted([(300, "ROAD WORK AHEAD")])
+  expect side_problems(road).is_empty()
+}
+
+// The side road lengthens the cycle to 105 s, and the eastbound queue to 375 ft.
+test "a queue that reaches a junction backs up the side road" {
+  var road = side_road(3000 - 376)
+  road.signs = posted([(154, "ROAD WORK AHEAD")])  // Just 155 ft from that queue.
+  expect side_problems(road).is_empty()
+  road.junction = 3000 - 375
+  expect side_problems(road) is [:late_warning(_, Spot { road: :side, station: 50, .. })]
+}
+
+test "side traffic only meets the crests that come after its junction" {
+  var site = flat_road()
+  site.profile = [(0, 110.0), (2850, 110.0), (3000, 100.0), (7000, 100.0)]
+  var road = side_road(2850)
+  road.signs = posted([(300, "ROAD WORK AHEAD")])
+  expect side_problems(road, site).is_empty()
+  road.junction = 2500
+  expect side_problems(road, site) is [:hidden_flagger(_, _), :hidden_queue(_, _)]
+}
+
+test "a crest on a side road can hide its junction" {
+  var road = side_road(2500)
+  road.signs = posted([(300, "ROAD WORK AHEAD")])
+  road.profile = [(0, 100.0), (60, 108.0), (2000, 108.0)]
+  expect side_problems(road)
+    is [:hidden_queue(Track { road: :side, .. }, BlindSpot { last: 0, .. })]
 }

@@ -1,6 +1,6 @@
 // Layouts and tables for other modules' tests to start from.
 import json
-import ./layout { Direction, Layout, Sign }
+import ./layout { Direction, Layout, SideRoad, Sign }
 import ./tables { Tables }
 import ./units { Station }
 
@@ -39,5 +39,17 @@ pub fn flat_road() -> Layout {
       flagger: 3800,
       signs: series_at(4850, 4500, 4150),
     },
+  }
+}
+
+// A flat side road with no signs and no flagger.
+pub fn side_road(junction: Station) -> SideRoad {
+  SideRoad {
+    name: "Lane",
+    junction,
+    mph: 25,
+    vph: 40,
+    profile: [(0, 100.0), (2000, 100.0)],
+    flagger: none,
   }
 }
