@@ -7,7 +7,7 @@ import ./units { Feet, Height }
 pub data View { ground: List<Level>, eye_height: Height, sight_ft: Feet }
 
 // The ground at `crest` hides what's at `target` from a driver at `driver`.
-pub data Block { target: Size, crest: Size, driver: Size }
+pub data Block { target: Size, crest: Size, driver: Size, needed_ft: Feet }
 
 // Drivers only have an unbroken view of the target for this many feet.
 pub fn Block.clear_ft(self) -> Int { @driver - @target - 1 }
@@ -56,7 +56,7 @@ pub fn View.block(self, height: Height, target: Size) -> Block? {
     horizon = (@ground[crest] - top) * (driver - target)
     rise = @ground[driver] - top
     if (rise + @eye_height.units) * (crest - target) <= horizon {
-      return Block { target, crest, driver }
+      return Block { target, crest, driver, needed_ft: @sight_ft }
     }
 
     if rise * (crest - target) > horizon { crest = driver }

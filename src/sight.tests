@@ -12,14 +12,14 @@ test "a straight grade or a sag hides nothing" {
 
 test "a line that grazes the crest is blocked" {
   grazed = View { ground: [0, 2750, 0], eye_height: 3.5, sight_ft: 2 }
-  expect grazed.block(2.0, 0) == Block { target: 0, crest: 1, driver: 2 }
+  expect grazed.block(2.0, 0) == Block { target: 0, crest: 1, driver: 2, needed_ft: 2 }
   expect grazed.block(2.001, 0) is none
   expect View { ..grazed, sight_ft: 1 }.block(2.0, 0) is none
 }
 
 test "a driver in a dip loses sight of what could be seen from farther back" {
   view = view_of([(0, 10.0), (100, 10.0), (200, 0.0), (300, 10.0), (400, 20.0)], 400)
-  expect view.block(2.0, 0) == Block { target: 0, crest: 100, driver: 144 }
+  expect view.block(2.0, 0) == Block { target: 0, crest: 100, driver: 144, needed_ft: 400 }
 }
 
 test "each crest has its own blind spot, though the longest queue is in plain view" {

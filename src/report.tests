@@ -1,0 +1,47 @@
+import ./layout { Layout }
+import ./samples { flat_road, sample_tables, series_at }
+
+// The report's paragraphs: its heading, each approach, and the verdict.
+fn paragraphs(site: Layout) -> List<Text> {
+  text(site.name, check.run(site, sample_tables())).split_text("\n\n").map(part => "{part}")
+}
+
+test "bad spacing is given beside the table's" {
+  var site = flat_road()
+  site.up.signs = series_at(1600, 1949, 2299)
+  expect paragraphs(site)[1] == """
+    East (main road, 45 mph): 2 problems
+      The queue reaches back 325 ft, to station 2675.
+      - Sign too close: ROAD WORK AHEAD at station 1600 is 349 ft before ONE LANE ROAD AHEAD. The table needs 350 ft.
+      - Sign too far: FLAGGER AHEAD at station 2299 is 701 ft before the stop at station 3000. The table allows 700 ft.
+    """
+}
+
+test "a misspelled sign is pointed out, and gives no warning of the queue" {
+  var site = flat_road()
+  site.up.signs[0].sign = "ROADWORK AHEAD"
+  site.up.vph = 600
+  expect paragraphs(site)[1] == """
+    East (main road, 45 mph): 2 problems
+      The queue reaches back 950 ft, to station 2050.
+      ROADWORK AHEAD at station 1950 isn't counted: it's not in the table, or comes too late.
+      - Sign missing: ROAD WORK AHEAD.
+      - Queue beyond the signs: it ends 250 ft before the first sign, at station 2300. Drivers need 360 ft of warning.
+    """
+}
+
+test "an overloaded lane doesn't stop the other checks" {
+  var site = flat_road()
+  site.up.vph = 1051
+  site.profile = [(2700, 110.0), (2850, 110.0), (3000, 100.0), (7000, 100.0)]
+  expect paragraphs(site)[0]
+    == "Flat Road\n1351 vehicles an hour arrive, and taking turns can clear 1350. OVER CAPACITY."
+  expect paragraphs(site)[1] == """
+    East (main road, 45 mph): 4 problems
+      - Endless queue: it would outgrow any signs, since traffic can't be cleared.
+      - Flagger hidden: the crest at station 2850 leaves 230 ft of clear view to the flagger at station 3000. Drivers need 360 ft.
+      - Queue hidden at station 3000: the crest at station 2850 leaves 215 ft of clear view to a vehicle at station 3000. Drivers need 360 ft.
+      - Profile too short: sight lines need heights for station 2640 to 2699.
+    """
+  expect paragraphs(site)[3] == "FAIL: problems on 2 of 2 approaches.\n"
+}
