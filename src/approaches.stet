@@ -38,7 +38,7 @@ pub data Leg {
   view: View,
   stopped_ft: Int,  // a vehicle may be stopped anywhere up to here
   length_ft: Int,   // the profile has to reach this far
-}
+} where 0 <= stopped_ft <= length_ft
 
 // What drivers come to at the end of a leg. `open_lane` is the work zone, with nobody to stop them.
 pub type End = flagger | junction | open_lane
@@ -46,10 +46,30 @@ pub type End = flagger | junction | open_lane
 // What all the approaches of one layout are built from.
 data Scene { site: read Layout, agency: read Tables, cycle: CycleSeconds? }
 
+// The approach is this side road's. Inside the zone, it has no flagger or sign that the road lacks.
+spec fn stands_for(approach: Approach, road: SideRoad, site: Layout) -> Bool {
+  approach.name == road.name
+    and if site.heading_from(road) is none {
+      approach.legs.size == 1
+        and (approach.legs[0].end == :open_lane) == (road.flagger is none)
+        and approach.signing.placed.size <= road.signs.size
+    }
+}
+
 pub fn list(site: Layout, agency: Tables, cycle: CycleSeconds?) -> List<Approach> {
+  claim if succeeds {
+    result.size == 2 + site.side_roads.size
+      and every index, road in site.side_roads { stands_for(result[2 + index], road, site) }
+  }
+
+  claim if succeeds { (result[0].queue_end is none) == (cycle is none) }
+
   scene = Scene { site, agency, cycle }
   var all: List<Approach> = [scene.main_road(:up), scene.main_road(:down)]
-  for road in site.side_roads {
+  for done, road in site.side_roads {
+    invariant all.size == 2 + done
+    invariant every index in 0..done { stands_for(all[2 + index], site.side_roads[index], site) }
+
     all.push(match site.heading_from(road) {
       some(heading) => scene.side_road_outside(road, heading)
       none => scene.side_road_inside(road)

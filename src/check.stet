@@ -21,7 +21,50 @@ pub data Outcome { flow: Flow, checked: List<Checked> }
 
 pub fn Outcome.passes(self) -> Bool { @checked.all(one => one.problems.is_empty()) }
 
+spec fn is_safe(approach: Approach, heights: Heights) -> Bool {
+  signs.follow_series(approach.signing.placed, approach.signing.row.signs)
+    and is_warned_in_time(approach)
+    and every leg in approach.legs { is_clear(leg, heights) }
+}
+
+spec fn is_warned_in_time(approach: Approach) -> Bool {
+  signing = approach.signing
+  queue_end = approach.queue_end else return false
+  any sign in signing.placed {
+    signing.track.onward_ft + sign.feet >= queue_end.to_go_ft + signing.row.warning_ft
+  }
+}
+
+spec fn is_clear(leg: Leg, heights: Heights) -> Bool {
+  leg.end != :open_lane
+    and leg.view.ground.size > leg.length_ft
+    and (if leg.end == :flagger { sight.is_visible(leg.view, heights.flagger_ft, 0) })
+    and every target in 0..=leg.stopped_ft {
+      sight.is_visible(leg.view, heights.vehicle_ft, target)
+    }
+}
+
 pub fn run(site: Layout, agency: Tables) -> Outcome {
+  // Each direction and each side road is judged, and the layout passes only if all are safe.
+  claim if succeeds {
+    result.checked.size == 2 + site.side_roads.size
+      and result.passes() == every one in result.checked { is_safe(one.approach, agency.heights) }
+  }
+
+  // An overloaded lane never passes.
+  claim if succeeds and result.passes() {
+    site.total_vph() <= result.flow.capacity_vph and site.total_vph() < agency.queues.lane_vph
+  }
+
+  // Nobody can drive into the work zone from a side road with no sign or no flagger.
+  claim if succeeds and result.passes() {
+    every road in site.side_roads {
+      if site.up.flagger <= road.junction <= site.down.flagger {
+        road.flagger is not none and road.signs.size > 0
+      }
+    }
+  }
+
   flow = queues.flow(site, agency.queues)
   checked = approaches.list(site, agency, flow.cycle_seconds)
     .map(approach => Checked { approach, problems: problems(approach, agency.heights) })
@@ -29,6 +72,8 @@ pub fn run(site: Layout, agency: Tables) -> Outcome {
 }
 
 fn problems(approach: Approach, heights: Heights) -> List<Problem> {
+  claim result.is_empty() == is_safe(approach, heights)
+
   var found = sign_problems(approach)
   if queue_problem(approach) is some(problem) { found.push(problem) }
   for leg in approach.legs { found.append(leg_problems(leg, heights)) }
@@ -53,6 +98,8 @@ fn queue_problem(approach: Approach) -> Problem? {
 }
 
 fn leg_problems(leg: Leg, heights: Heights) -> List<Problem> {
+  claim result.is_empty() == is_clear(leg, heights)
+
   var found = List<Problem>()
   match leg.end {
     :flagger => for spot in leg.view.blind_spots(heights.flagger_ft, 0) {
