@@ -1,0 +1,287 @@
+// Compares each approach's verdict with a slow model that drives it a foot at a time. The model
+// shares only the input types with the program. Its roads are tiny, so that it runs quickly and
+// so that ties are common.
+import random { Rng }
+import ./check { Checked }
+import ./layout { Direction, Layout, SideRoad, Sign }
+import ./profile { Point, Profile }
+import ./tables { Heights, QueueRules, Row, Spacing, Tables }
+import ./units { DecimalFeet, Feet, Mph }
+
+fn row_of(mph: Mph, sight_ft: Feet, warning_ft: Feet, names: [Str]) -> Row {
+  signs = names.map(sign => Spacing { sign, min_ft: 5, max_ft: 15 })
+  Row { mph, sight_ft, warning_ft, signs }
+}
+
+const main_row: Row = row_of(45, 9, 10, ["A", "B", "C"])
+const inside_row: Row = row_of(25, 6, 8, ["A", "C"])
+const outside_row: Row = row_of(25, 5, 7, ["A"])
+
+const agency: Tables = Tables {
+  heights: Heights { eye_ft: 3.5, vehicle_ft: 2.0, flagger_ft: 3.0 },
+  queues: QueueRules {
+    lane_vph: 1500,
+    changeover_seconds: 3,
+    longest_cycle_seconds: 60,
+    feet_per_vehicle: 3,
+    surge_percent: 150,
+  },
+  main_road: [main_row],
+  side_road_inside: [inside_row],
+  side_road_outside: [outside_row],
+}
+
+data Verdict {
+  queue_ft: Int?,
+  has_bad_signs: Bool = false,
+  has_late_warning: Bool = false,
+  lacks_flagger: Bool = false,
+  hides_flagger: Bool = false,
+  hidden_ft: Int = 0,
+  is_unsurveyed: Bool = false,
+}
+
+fn verdict_of(checked: Checked) -> Verdict {
+  var verdict = Verdict { queue_ft: checked.approach.queue_end?.to_go_ft else -1 }
+  for problem in checked.problems {
+    match problem {
+      :no_warning | :sign(_) => verdict.has_bad_signs = true
+      :endless_queue => verdict.queue_ft = none
+      :late_warning(_, _) => verdict.has_late_warning = true
+      :no_flagger => verdict.lacks_flagger = true
+      :hidden_flagger(_, _) => verdict.hides_flagger = true
+      :hidden_queue(_, spot) => verdict.hidden_ft += spot.last - spot.first + 1
+      :unsurveyed(_, _) => verdict.is_unsurveyed = true
+    }
+  }
+
+  verdict
+}
+
+// A drive toward the station `stop`. Going back a foot adds `back` to the station.
+data Drive {
+  points: Profile,
+  signs: List<Sign>,
+  row: Row,
+  stop: Int,
+  back: Int,
+  joined_ft: Int = 999,
+}
+
+fn Drive.level(self, feet: Int) -> Int? {
+  station = @stop + feet * @back
+  for index in 1..@points.size {
+    ((a, low), (b, high)) = (@points[index - 1], @points[index])
+    if a <= station <= b {
+      return (low.units * (b - station) + high.units * (station - a)).floor_div(b - a)
+    }
+  }
+
+  none
+}
+
+// The signs that are passed, in order, as their rank and the feet left to go.
+fn Drive.signs_met(self) -> List<(Int, Int)> {
+  var met = List<(Int, Int)>()
+  for feet in reverse 1..min(@joined_ft, 100) {
+    for rank, spacing in @row.signs {
+      if @signs.has(Sign { at: @stop + feet * @back, sign: spacing.sign }) {
+        met.push((rank, feet))
+      }
+    }
+  }
+
+  met
+}
+
+fn Drive.read_signs(self, edit verdict: Verdict, onward_ft: Int) {
+  met = @signs_met()
+  if met.first() is some((_, feet)) and verdict.queue_ft is some(queue_ft) {
+    verdict.has_late_warning = onward_ft + feet < queue_ft + @row.warning_ft
+  }
+
+  verdict.has_bad_signs = met.first() is not some((0, _))
+  for index, (rank, feet) in met {
+    (next_rank, next_feet) =
+      met[index..].first_where(next => next.0 != rank) else (@row.signs.size, 0)
+    if next_rank != rank + 1 or not (5 <= feet - next_feet <= 15) { verdict.has_bad_signs = true }
+  }
+}
+
+fn Drive.hides(self, target: Int, height: Int) -> Bool {
+  top = (@level(target) else return false) + height
+  for driver in target + 1..=min(target + @row.sight_ft, @joined_ft) {
+    eye = (@level(driver) else break) + 3500
+    for point in target + 1..driver {
+      ground = @level(point) else panic("it's between two surveyed points")
+      if ground * (driver - target) >= top * (driver - point) + eye * (point - target) {
+        return true
+      }
+    }
+  }
+
+  false
+}
+
+fn Drive.look(self, edit verdict: Verdict, queue_ft: Int?, has_flagger: Bool) {
+  if has_flagger and @hides(0, 3000) { verdict.hides_flagger = true }
+  for target in 0..=min(queue_ft else 0, @joined_ft) {
+    if @hides(target, 2000) { verdict.hidden_ft += 1 }
+    if @level(min(target + @row.sight_ft, @joined_ft)) is none { verdict.is_unsurveyed = true }
+  }
+}
+
+fn Drive.verdict(self, queue_ft: Int?, has_flagger: Bool = true) -> Verdict {
+  var verdict = Verdict { queue_ft, lacks_flagger: not has_flagger }
+  @read_signs(edit verdict, 0)
+  @look(edit verdict, queue_ft, has_flagger)
+  verdict
+}
+
+// Counts up until the zone is crossed, the arrivals are cleared and the queue holds them all.
+fn model_queue(site: Layout, vph: Int) -> Int? {
+  var crossing = 0, cycle = 1, vehicles = 1
+  while crossing * site.zone_mph * 22 < (site.down.flagger - site.up.flagger) * 15 { crossing += 1 }
+  turns = 2 + site.side_roads.count(road => site.up.flagger <= road.junction <= site.down.flagger)
+  total = site.up.vph + site.down.vph + site.side_roads.sum(road => road.vph)
+  while total * cycle > 1500 * (cycle - turns * (crossing + 3)) {
+    cycle += 1
+    if cycle > 60 { return none }
+  }
+
+  while vehicles * 3600 * 2 < vph * cycle * 3 { vehicles += 1 }
+  vehicles * 3
+}
+
+fn main_drive(site: Layout, back: Int) -> (Drive, Int?) {
+  way = if back < 0 { site.up } else { site.down }
+  feeders = site.side_roads.filter(road => (road.junction - way.flagger) * back > 0)
+  drive = Drive { points: site.profile, signs: way.signs, row: main_row, stop: way.flagger, back }
+  (drive, model_queue(site, way.vph + feeders.sum(road => road.vph)))
+}
+
+fn side_verdict(site: Layout, road: SideRoad) -> Verdict {
+  own_queue = model_queue(site, road.vph)
+  side = Drive { points: road.profile, signs: road.signs, row: outside_row, stop: 0, back: 1 }
+  if site.up.flagger <= road.junction <= site.down.flagger {
+    inside = Drive { ..side, row: inside_row, stop: road.flagger else 0 }
+    return inside.verdict(own_queue, road.flagger is not none)
+  }
+
+  (whole, queue_ft) = main_drive(site, (road.junction - site.up.flagger).sign())
+  rest = Drive { ..whole, joined_ft: (road.junction - whole.stop).abs() }
+  is_blocked = (queue_ft else 999) >= rest.joined_ft
+  meets_all =
+    Set.of(rest.signs_met().map(met => met.0)) == Set.of(whole.signs_met().map(met => met.0))
+  if meets_all and not is_blocked and side.signs_met().is_empty() { return rest.verdict(queue_ft) }
+
+  var verdict = Verdict { queue_ft }
+  if is_blocked {
+    verdict.queue_ft = own_queue.map(feet => feet + rest.joined_ft)
+  }
+
+  side.read_signs(edit verdict, rest.joined_ft)
+  side.look(edit verdict, if is_blocked { own_queue } else { 0 }, false)
+  rest.look(edit verdict, queue_ft, true)
+  verdict
+}
+
+fn model(site: Layout) -> List<Verdict> {
+  mains = [-1, 1].map(back => main_drive(site, back))
+  mains.map(((drive, queue_ft)) => drive.verdict(queue_ft))
+    + site.side_roads.map(road => side_verdict(site, road))
+}
+
+fn random_profile(edit rng: Rng, from: Int, to: Int) -> Profile {
+  roughness = 1 + rng.below(3) * 5000
+  var points = List<Point>(), station = from
+  while points.size < 2 or station < to {
+    points.push((station, DecimalFeet.units(rng.below(roughness))))
+    station += 1 + rng.below(12)
+  }
+
+  points
+}
+
+// Mostly a good series, but a sign may be left out, misplaced or added.
+fn random_signs(edit rng: Rng, row: Row, stop: Int, back: Int) -> List<Sign> {
+  var signs = List<Sign>(), at = stop
+  for spacing in reverse row.signs {
+    at += back * (4 + rng.below(13))
+    if rng.below(12) > 0 { signs.push(Sign { at, sign: spacing.sign }) }
+  }
+
+  if rng.below(4) == 0 {
+    signs.push(Sign {
+      at: stop + back * (rng.below(45) - 3),
+      sign: ["A", "B", "C", "X"][rng.below(4)],
+    })
+  }
+
+  rng.shuffle(edit signs)
+  signs
+}
+
+fn random_direction(edit rng: Rng, flagger: Int, back: Int) -> Direction {
+  signs = random_signs(edit rng, main_row, flagger, back)
+  Direction { name: "Main", mph: 45, vph: rng.below(700), flagger, signs }
+}
+
+fn random_side_road(edit rng: Rng, zone_ft: Int) -> SideRoad {
+  junction = rng.below(zone_ft + 100) - 50
+  points = random_profile(edit rng, 0, 10 + rng.below(60))
+  var road = SideRoad {
+    name: "Side",
+    junction,
+    mph: 25,
+    vph: rng.below(150),
+    profile: points,
+    flagger: none,
+  }
+
+  if 0 <= junction <= zone_ft {
+    if rng.below(6) > 0 { road.flagger = rng.below(4) }
+    road.signs = random_signs(edit rng, inside_row, road.flagger else 0, 1)
+  } else if rng.below(3) > 0 {
+    road.signs = random_signs(edit rng, outside_row, 0, 1)
+  }
+
+  road
+}
+
+fn random_layout(edit rng: Rng) -> Layout {
+  zone_ft = 1 + rng.below(60)
+  (from, to) = (-15 - rng.below(80), zone_ft + 15 + rng.below(80))
+  side_road_count = rng.below(4)
+  Layout {
+    name: "Random",
+    profile: random_profile(edit rng, from, to),
+    zone_mph: 10,
+    up: random_direction(edit rng, 0, -1),
+    down: random_direction(edit rng, zone_ft, 1),
+    side_roads: List.filled_by(side_road_count, _ => random_side_road(edit rng, zone_ft)),
+  }
+}
+
+test "every approach gets the model's verdict" (seed: u64) {
+  var rng = random.new(seed)
+  for _ in 0..20 {
+    site = random_layout(edit rng)
+    expect check.run(site, agency).checked.map(verdict_of) == model(site)
+  }
+}
+
+test "the random layouts include ones that pass, and every kind of problem" {
+  var rng = random.new(1)
+  sites = List.filled_by(200, _ => random_layout(edit rng))
+  expect sites.any(site => site.side_roads.size > 0 and check.run(site, agency).passes())
+
+  verdicts = sites.flat_map(model)
+  expect verdicts.any(verdict => verdict.queue_ft is none)
+  expect verdicts.any(verdict => verdict.has_bad_signs)
+  expect verdicts.any(verdict => verdict.has_late_warning)
+  expect verdicts.any(verdict => verdict.lacks_flagger)
+  expect verdicts.any(verdict => verdict.hides_flagger)
+  expect verdicts.any(verdict => verdict.hidden_ft > 0)
+  expect verdicts.any(verdict => verdict.is_unsurveyed)
+}
