@@ -12,3 +12,12 @@ expect_report() {
 
 expect_report ridge-road 1
 expect_report ridge-road-mended 0
+
+# A report that was lost doesn't count as a pass.
+if [ -w /dev/full ]; then
+  code=0
+  "$PROGRAM" "$project/examples/ridge-road-mended.json" -t "$project/examples/tables.json" \
+    > /dev/full 2> err || code=$?
+  [ "$code" = 3 ]
+  grep -q 'the report is incomplete' err
+fi
