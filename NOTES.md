@@ -12,3 +12,17 @@
 4. Distances come from the supplied tables alone. A speed that they don't list is never guessed at.
 5. No queue ends beyond the signs, or so near the first one that drivers have too little warning.
 6. No hill hides the flagger, or the back of the queue at any length that it grows through, from a driver who needs to stop. Road that wasn't surveyed is never taken to be clear.
+
+## Other rules
+- A speed with no row of its own in the right table stops the check, with exit code 2. So does a field that isn't known.
+- Signs match the tables by name, ignoring case and spaces at the ends. One that isn't in the row, or that stands at or past the flagger, is listed as not counted. It's no warning, and no fault either.
+- A sign may be repeated. Every copy has to be in order, and is spaced to the first copy of the next sign. Two different signs at one station are out of order.
+- A distance equal to the table's passes.
+- Ground is worked out at each whole foot, rounded down to 0.001 ft. A sight line that touches it is blocked, and the view has to be unbroken for the whole sight distance.
+- A profile that's too short fails its approach. The part that it covers is still traced.
+- A queue holds at least one vehicle, even where the count is zero.
+- When the lane is overloaded, signs and the view of the head of each queue are still checked.
+- A junction at a flagger's station is inside the zone. A flagger on a side road outside the zone is refused as input.
+- All the traffic of a side road outside the zone is taken to turn toward the work, and lengthens that side's queue. Its sight lines along the main road are traced from the junction on, at the main road's sight distance, and never around the corner.
+- Such a road is judged by the main road's signs if its drivers pass a copy of each, the queue stops short of the junction, and it has no counted signs of its own. A sign right at the junction isn't passed.
+- Otherwise it needs the `side_road_outside` signs, and a clear view of a vehicle waiting at the junction. If the main road's queue reaches the junction, the side road gets a queue of its own, which its signs and sight lines have to cover.
