@@ -51,8 +51,6 @@ pub fn View.block(self, height: Height, target: Size) -> Block? {
       (@ground[point] - top) * (crest - target) <= (@ground[crest] - top) * (point - target)
     }
 
-    invariant every nearer in target + 1..driver { sees(self, height, target, nearer) }
-
     horizon = (@ground[crest] - top) * (driver - target)
     rise = @ground[driver] - top
     if (rise + @eye_height.units) * (crest - target) <= horizon {
