@@ -34,7 +34,7 @@ assert failing_report(layout, tables).endswith("FAIL: problems on 4 of 1002 appr
 # The longest queue that the ranges allow is far longer than any profile.
 layout = example("ridge-road.json")
 layout["side_roads"] = []
-layout["profile"] = [[0, -100_000], [2000, 100_000], [2001, -100_000], [100_000, 100_000]]
+layout["profile"] = [[0, -100_000], [2000, 100_000], [2001, -100_000], [20_000, 100_000]]
 layout["up"]["vph"] = 99_944
 layout["down"].update(vph=0, flagger=3001)
 tables["main_road"][0]["sight_ft"] = 100_000
