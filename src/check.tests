@@ -130,3 +130,34 @@ test "a crest on a side road can hide its junction" {
   expect side_problems(road)
     is [:hidden_queue(Track { road: :side, .. }, BlindSpot { last: 0, .. })]
 }
+
+test "each direction is held to its own row when the other one is faster" {
+  var site = flat_road()
+  site.up.mph = 55
+  site.up.signs = series_at(1500, 2000, 2500)
+  expect passes(site)
+}
+
+test "a side road is held to the row for its own speed" {
+  var agency = sample_tables()
+  sign = tables.Spacing { sign: "ROAD WORK AHEAD", min_ft: 301, max_ft: none }
+  agency.side_road_outside.push(tables.Row {
+    mph: 35,
+    sight_ft: 250,
+    warning_ft: 250,
+    signs: [sign],
+  })
+
+  road = SideRoad { ..side_road(2500), mph: 35, signs: posted([(300, "ROAD WORK AHEAD")]) }
+  site = Layout { ..flat_road(), side_roads: [road] }
+  expect run(site, agency).checked[2].problems is [:sign(:too_close(_, 300, 301))]
+  expect passes(site) fails tables.NoRow { kind: :side_road_outside, mph: 35 }
+}
+
+test "a rise that hides the queue from the tables' driver hides nothing from a taller one" {
+  var site = flat_road(), agency = sample_tables()
+  site.profile = [(0, 100.0), (2400, 100.0), (2500, 103.0), (2600, 100.0), (7000, 100.0)]
+  expect run(site, agency).checked[east].problems is [:hidden_queue(_, _)]
+  agency.heights.eye_ft = 7.6
+  expect run(site, agency).passes()
+}

@@ -1,6 +1,6 @@
 // Compares each approach's verdict with a slow model that drives it a foot at a time. The model
-// shares only the input types with the program. Its roads are tiny, so that it runs quickly and
-// so that ties are common.
+// shares only the input types with the program. Every number in the tables is drawn at random, as
+// the layout is. Its roads are tiny, so that it runs quickly and so that ties are common.
 import random { Rng }
 import ./check { Checked }
 import ./layout { Direction, Layout, SideRoad, Sign }
@@ -8,28 +8,10 @@ import ./profile { Point, Profile }
 import ./tables { Heights, QueueRules, Row, Spacing, Tables }
 import ./units { DecimalFeet, Feet, Mph }
 
-fn row_of(mph: Mph, sight_ft: Feet, warning_ft: Feet, names: [Str]) -> Row {
-  signs = names.map(sign => Spacing { sign, min_ft: 5, max_ft: 15 })
-  Row { mph, sight_ft, warning_ft, signs }
-}
+// Every table has a row for each of these, so a row from the wrong table or speed goes unrefused.
+const speeds: List<Mph> = [15, 25, 45]
 
-const main_row: Row = row_of(45, 9, 10, ["A", "B", "C"])
-const inside_row: Row = row_of(25, 6, 8, ["A", "C"])
-const outside_row: Row = row_of(25, 5, 7, ["A"])
-
-const agency: Tables = Tables {
-  heights: Heights { eye_ft: 3.5, vehicle_ft: 2.0, flagger_ft: 3.0 },
-  queues: QueueRules {
-    lane_vph: 1500,
-    changeover_seconds: 3,
-    longest_cycle_seconds: 60,
-    feet_per_vehicle: 3,
-    surge_percent: 150,
-  },
-  main_road: [main_row],
-  side_road_inside: [inside_row],
-  side_road_outside: [outside_row],
-}
+fn row_for(rows: [Row], mph: Mph) -> Row { rows.filter(row => row.mph == mph)[0] }
 
 data Verdict {
   queue_ft: Int?,
@@ -63,6 +45,7 @@ data Drive {
   points: Profile,
   signs: List<Sign>,
   row: Row,
+  heights: Heights,
   stop: Int,
   back: Int,
   joined_ft: Int = 999,
@@ -104,14 +87,16 @@ fn Drive.read_signs(self, edit verdict: Verdict, onward_ft: Int) {
   for index, (rank, feet) in met {
     (next_rank, next_feet) =
       met[index..].first_where(next => next.0 != rank) else (@row.signs.size, 0)
-    if next_rank != rank + 1 or not (5 <= feet - next_feet <= 15) { verdict.has_bad_signs = true }
+    spacing = @row.signs[rank]
+    is_spaced = spacing.min_ft <= feet - next_feet <= (spacing.max_ft else 999)
+    if next_rank != rank + 1 or not is_spaced { verdict.has_bad_signs = true }
   }
 }
 
 fn Drive.hides(self, target: Int, height: Int) -> Bool {
   top = (@level(target) else return false) + height
   for driver in target + 1..=min(target + @row.sight_ft, @joined_ft) {
-    eye = (@level(driver) else break) + 3500
+    eye = (@level(driver) else break) + @heights.eye_ft.units
     for point in target + 1..driver {
       ground = @level(point) else panic("it's between two surveyed points")
       if ground * (driver - target) >= top * (driver - point) + eye * (point - target) {
@@ -124,9 +109,9 @@ fn Drive.hides(self, target: Int, height: Int) -> Bool {
 }
 
 fn Drive.look(self, edit verdict: Verdict, queue_ft: Int?, has_flagger: Bool) {
-  if has_flagger and @hides(0, 3000) { verdict.hides_flagger = true }
+  if has_flagger and @hides(0, @heights.flagger_ft.units) { verdict.hides_flagger = true }
   for target in 0..=min(queue_ft else 0, @joined_ft) {
-    if @hides(target, 2000) { verdict.hidden_ft += 1 }
+    if @hides(target, @heights.vehicle_ft.units) { verdict.hidden_ft += 1 }
     if @level(min(target + @row.sight_ft, @joined_ft)) is none { verdict.is_unsurveyed = true }
   }
 }
@@ -139,36 +124,53 @@ fn Drive.verdict(self, queue_ft: Int?, has_flagger: Bool = true) -> Verdict {
 }
 
 // Counts up until the zone is crossed, the arrivals are cleared and the queue holds them all.
-fn model_queue(site: Layout, vph: Int) -> Int? {
+fn model_queue(site: Layout, rules: QueueRules, vph: Int) -> Int? {
   var crossing = 0, cycle = 1, vehicles = 1
   while crossing * site.zone_mph * 22 < (site.down.flagger - site.up.flagger) * 15 { crossing += 1 }
   turns = 2 + site.side_roads.count(road => site.up.flagger <= road.junction <= site.down.flagger)
   total = site.up.vph + site.down.vph + site.side_roads.sum(road => road.vph)
-  while total * cycle > 1500 * (cycle - turns * (crossing + 3)) {
+  while total * cycle > rules.lane_vph * (cycle - turns * (crossing + rules.changeover_seconds)) {
     cycle += 1
-    if cycle > 60 { return none }
+    if cycle > rules.longest_cycle_seconds { return none }
   }
 
-  while vehicles * 3600 * 2 < vph * cycle * 3 { vehicles += 1 }
-  vehicles * 3
+  while vehicles * 3600 * 100 < vph * cycle * rules.surge_percent { vehicles += 1 }
+  vehicles * rules.feet_per_vehicle
 }
 
-fn main_drive(site: Layout, back: Int) -> (Drive, Int?) {
+fn main_drive(site: Layout, agency: Tables, back: Int) -> (Drive, Int?) {
   way = if back < 0 { site.up } else { site.down }
   feeders = site.side_roads.filter(road => (road.junction - way.flagger) * back > 0)
-  drive = Drive { points: site.profile, signs: way.signs, row: main_row, stop: way.flagger, back }
-  (drive, model_queue(site, way.vph + feeders.sum(road => road.vph)))
+  drive = Drive {
+    points: site.profile,
+    signs: way.signs,
+    row: row_for(agency.main_road, way.mph),
+    heights: agency.heights,
+    stop: way.flagger,
+    back,
+  }
+
+  (drive, model_queue(site, agency.queues, way.vph + feeders.sum(road => road.vph)))
 }
 
-fn side_verdict(site: Layout, road: SideRoad) -> Verdict {
-  own_queue = model_queue(site, road.vph)
-  side = Drive { points: road.profile, signs: road.signs, row: outside_row, stop: 0, back: 1 }
+fn side_verdict(site: Layout, agency: Tables, road: SideRoad) -> Verdict {
+  own_queue = model_queue(site, agency.queues, road.vph)
+  side = Drive {
+    points: road.profile,
+    signs: road.signs,
+    row: row_for(agency.side_road_outside, road.mph),
+    heights: agency.heights,
+    stop: 0,
+    back: 1,
+  }
+
   if site.up.flagger <= road.junction <= site.down.flagger {
-    inside = Drive { ..side, row: inside_row, stop: road.flagger else 0 }
+    row = row_for(agency.side_road_inside, road.mph)
+    inside = Drive { ..side, row, stop: road.flagger else 0 }
     return inside.verdict(own_queue, road.flagger is not none)
   }
 
-  (whole, queue_ft) = main_drive(site, (road.junction - site.up.flagger).sign())
+  (whole, queue_ft) = main_drive(site, agency, (road.junction - site.up.flagger).sign())
   rest = Drive { ..whole, joined_ft: (road.junction - whole.stop).abs() }
   is_blocked = (queue_ft else 999) >= rest.joined_ft
   meets_all =
@@ -186,10 +188,51 @@ fn side_verdict(site: Layout, road: SideRoad) -> Verdict {
   verdict
 }
 
-fn model(site: Layout) -> List<Verdict> {
-  mains = [-1, 1].map(back => main_drive(site, back))
+fn model(site: Layout, agency: Tables) -> List<Verdict> {
+  mains = [-1, 1].map(back => main_drive(site, agency, back))
   mains.map(((drive, queue_ft)) => drive.verdict(queue_ft))
-    + site.side_roads.map(road => side_verdict(site, road))
+    + site.side_roads.map(road => side_verdict(site, agency, road))
+}
+
+fn random_speed(edit rng: Rng) -> Mph { speeds[rng.below(speeds.size)] }
+
+fn random_row(edit rng: Rng, mph: Mph) -> Row {
+  var names: List<Text> = ["A", "B", "C", "D"]
+  rng.shuffle(edit names)
+  signs = names.first_items(1 + rng.below(4)).map(sign => {
+    min_ft = 1 + rng.below(9)
+    Spacing { sign, min_ft, max_ft: if rng.below(3) > 0 { min_ft + rng.below(10) } else { none } }
+  })
+
+  Row { mph, sight_ft: 1 + rng.below(12), warning_ft: 1 + rng.below(12), signs }
+}
+
+fn random_rows(edit rng: Rng) -> List<Row> {
+  var rows = speeds.map(mph => random_row(edit rng, mph))
+  rng.shuffle(edit rows)
+  rows
+}
+
+fn random_height(edit rng: Rng) -> DecimalFeet { DecimalFeet.units(1 + rng.below(6000)) }
+
+fn random_tables(edit rng: Rng) -> Tables {
+  Tables {
+    heights: Heights {
+      eye_ft: random_height(edit rng),
+      vehicle_ft: random_height(edit rng),
+      flagger_ft: random_height(edit rng),
+    },
+    queues: QueueRules {
+      lane_vph: 1000 + rng.below(1500),
+      changeover_seconds: rng.below(6),
+      longest_cycle_seconds: 20 + rng.below(70),
+      feet_per_vehicle: 1 + rng.below(4),
+      surge_percent: 100 + rng.below(150),
+    },
+    main_road: random_rows(edit rng),
+    side_road_inside: random_rows(edit rng),
+    side_road_outside: random_rows(edit rng),
+  }
 }
 
 fn random_profile(edit rng: Rng, from: Int, to: Int) -> Profile {
@@ -207,7 +250,9 @@ fn random_profile(edit rng: Rng, from: Int, to: Int) -> Profile {
 fn random_signs(edit rng: Rng, row: Row, stop: Int, back: Int) -> List<Sign> {
   var signs = List<Sign>(), at = stop
   for spacing in reverse row.signs {
-    at += back * (4 + rng.below(13))
+    slack_ft = (spacing.max_ft else spacing.min_ft + 10) - spacing.min_ft
+    slip_ft = if rng.below(5) == 0 { rng.below(5) - 2 } else { 0 }
+    at += back * (spacing.min_ft + rng.below(slack_ft + 1) + slip_ft)
     if rng.below(12) > 0 { signs.push(Sign { at, sign: spacing.sign }) }
   }
 
@@ -222,18 +267,19 @@ fn random_signs(edit rng: Rng, row: Row, stop: Int, back: Int) -> List<Sign> {
   signs
 }
 
-fn random_direction(edit rng: Rng, flagger: Int, back: Int) -> Direction {
-  signs = random_signs(edit rng, main_row, flagger, back)
-  Direction { name: "Main", mph: 45, vph: rng.below(700), flagger, signs }
+fn random_direction(edit rng: Rng, agency: Tables, flagger: Int, back: Int) -> Direction {
+  mph = random_speed(edit rng)
+  signs = random_signs(edit rng, row_for(agency.main_road, mph), flagger, back)
+  Direction { name: "Main", mph, vph: rng.below(700), flagger, signs }
 }
 
-fn random_side_road(edit rng: Rng, zone_ft: Int) -> SideRoad {
+fn random_side_road(edit rng: Rng, agency: Tables, zone_ft: Int) -> SideRoad {
   junction = rng.below(zone_ft + 100) - 50
   points = random_profile(edit rng, 0, 10 + rng.below(60))
   var road = SideRoad {
     name: "Side",
     junction,
-    mph: 25,
+    mph: random_speed(edit rng),
     vph: rng.below(150),
     profile: points,
     flagger: none,
@@ -241,42 +287,50 @@ fn random_side_road(edit rng: Rng, zone_ft: Int) -> SideRoad {
 
   if 0 <= junction <= zone_ft {
     if rng.below(6) > 0 { road.flagger = rng.below(4) }
-    road.signs = random_signs(edit rng, inside_row, road.flagger else 0, 1)
+    row = row_for(agency.side_road_inside, road.mph)
+    road.signs = random_signs(edit rng, row, road.flagger else 0, 1)
   } else if rng.below(3) > 0 {
-    road.signs = random_signs(edit rng, outside_row, 0, 1)
+    road.signs = random_signs(edit rng, row_for(agency.side_road_outside, road.mph), 0, 1)
   }
 
   road
 }
 
-fn random_layout(edit rng: Rng) -> Layout {
+fn random_layout(edit rng: Rng, agency: Tables) -> Layout {
   zone_ft = 1 + rng.below(60)
   (from, to) = (-15 - rng.below(80), zone_ft + 15 + rng.below(80))
   side_road_count = rng.below(4)
   Layout {
     name: "Random",
     profile: random_profile(edit rng, from, to),
-    zone_mph: 10,
-    up: random_direction(edit rng, 0, -1),
-    down: random_direction(edit rng, zone_ft, 1),
-    side_roads: List.filled_by(side_road_count, _ => random_side_road(edit rng, zone_ft)),
+    zone_mph: 5 + rng.below(20),
+    up: random_direction(edit rng, agency, 0, -1),
+    down: random_direction(edit rng, agency, zone_ft, 1),
+    side_roads: List.filled_by(side_road_count, _ => random_side_road(edit rng, agency, zone_ft)),
   }
+}
+
+fn random_case(edit rng: Rng) -> (Layout, Tables) {
+  agency = random_tables(edit rng)
+  (random_layout(edit rng, agency), agency)
 }
 
 test "every approach gets the model's verdict" (seed: u64) {
   var rng = random.new(seed)
   for _ in 0..20 {
-    site = random_layout(edit rng)
-    expect check.run(site, agency).checked.map(verdict_of) == model(site)
+    (site, agency) = random_case(edit rng)
+    expect check.run(site, agency).checked.map(verdict_of) == model(site, agency)
   }
 }
 
 test "the random layouts include ones that pass, and every kind of problem" {
   var rng = random.new(1)
-  sites = List.filled_by(200, _ => random_layout(edit rng))
-  expect sites.any(site => site.side_roads.size > 0 and check.run(site, agency).passes())
+  cases = List.filled_by(200, _ => random_case(edit rng))
+  expect cases.any(
+    ((site, agency)) => site.side_roads.size > 0 and check.run(site, agency).passes()
+  )
 
-  verdicts = sites.flat_map(model)
+  verdicts = cases.flat_map(((site, agency)) => model(site, agency))
   expect verdicts.any(verdict => verdict.queue_ft is none)
   expect verdicts.any(verdict => verdict.has_bad_signs)
   expect verdicts.any(verdict => verdict.has_late_warning)

@@ -28,3 +28,9 @@ test "a zone that takes more than the longest cycle to cross clears nothing" {
   expect flow(long, sample_tables().queues)
     == Flow { arriving_vph: 730, capacity_vph: 0, cycle_seconds: none }
 }
+
+test "the surge is the tables', however small or large" {
+  rules = sample_tables().queues
+  expect length_ft(400, 180, QueueRules { ..rules, surge_percent: 100 }) == 20 * 25
+  expect length_ft(400, 180, QueueRules { ..rules, surge_percent: 1000 }) == 200 * 25
+}
