@@ -2,9 +2,11 @@
 // shares only the input types with the program. Every number in the tables is drawn at random, as
 // the layout is. Its roads are tiny, so that it runs quickly and so that ties are common.
 import random { Rng }
+import ./approaches { Spot }
 import ./check { Checked }
 import ./layout { Direction, Layout, SideRoad, Sign }
 import ./profile { Point, Profile }
+import ./signs
 import ./tables { Heights, QueueRules, Row, Spacing, Tables }
 import ./units { DecimalFeet, Feet, Mph }
 
@@ -13,30 +15,60 @@ const speeds: List<Mph> = [15, 25, 45]
 
 fn row_for(rows: [Row], mph: Mph) -> Row { rows.filter(row => row.mph == mph)[0] }
 
+// A sign is given by its rank in the series and its feet before the stop.
+type SignFault =
+  | no_warning
+  | missing(rank: Int)
+  | out_of_order(rank: Int, feet: Int)
+  | too_close(rank: Int, feet: Int, gap_ft: Int, min_ft: Int)
+  | too_far(rank: Int, feet: Int, gap_ft: Int, max_ft: Int)
+
+// Whether a station is on the side road, and its number.
+type Place = (Bool, Int)
+
 data Verdict {
   queue_ft: Int?,
   has_bad_signs: Bool = false,
-  has_late_warning: Bool = false,
+  sign_faults: Set<SignFault> = Set(),
+  late_first_sign: Place? = none,
   lacks_flagger: Bool = false,
   hides_flagger: Bool = false,
-  hidden_ft: Int = 0,
+  hidden: Set<Place> = Set(),
   is_unsurveyed: Bool = false,
 }
+
+fn fault_of(fault: signs.Fault) -> SignFault {
+  match fault {
+    :missing(rank) => :missing(rank)
+    :out_of_order(sign, other) => {
+      expect other.rank > sign.rank and other.feet >= sign.feet
+      :out_of_order(sign.rank, sign.feet)
+    }
+    :too_close(sign, gap_ft, min_ft) => :too_close(sign.rank, sign.feet, gap_ft, min_ft)
+    :too_far(sign, gap_ft, max_ft) => :too_far(sign.rank, sign.feet, gap_ft, max_ft)
+  }
+}
+
+fn place_of(spot: Spot) -> Place { (spot.road == :side, spot.station) }
 
 fn verdict_of(checked: Checked) -> Verdict {
   var verdict = Verdict { queue_ft: checked.approach.queue_end?.to_go_ft else -1 }
   for problem in checked.problems {
     match problem {
-      :no_warning | :sign(_) => verdict.has_bad_signs = true
+      :no_warning => verdict.sign_faults.add(:no_warning)
+      :sign(fault) => verdict.sign_faults.add(fault_of(fault))
       :endless_queue => verdict.queue_ft = none
-      :late_warning(_, _) => verdict.has_late_warning = true
+      :late_warning(first_sign, _) => verdict.late_first_sign = place_of(first_sign)
       :no_flagger => verdict.lacks_flagger = true
       :hidden_flagger(_, _) => verdict.hides_flagger = true
-      :hidden_queue(_, spot) => verdict.hidden_ft += spot.last - spot.first + 1
+      :hidden_queue(track, spot) => for feet in spot.first..=spot.last {
+        verdict.hidden.add(place_of(track.spot(feet)))
+      }
       :unsurveyed(_, _) => verdict.is_unsurveyed = true
     }
   }
 
+  verdict.has_bad_signs = not verdict.sign_faults.is_empty()
   verdict
 }
 
@@ -49,7 +81,10 @@ data Drive {
   stop: Int,
   back: Int,
   joined_ft: Int = 999,
+  is_side_road: Bool = false,
 }
+
+fn Drive.place(self, feet: Int) -> Place { (@is_side_road, @stop + feet * @back) }
 
 fn Drive.level(self, feet: Int) -> Int? {
   station = @stop + feet * @back
@@ -77,12 +112,45 @@ fn Drive.signs_met(self) -> List<(Int, Int)> {
   met
 }
 
+// Names what's wrong with the signs. `read_signs` works out separately whether anything is.
+fn Drive.sign_faults(self) -> Set<SignFault> {
+  met = @signs_met()
+  if met.is_empty() { return Set.of([SignFault.no_warning]) }
+
+  var faults = Set<SignFault>()
+  for rank, spacing in @row.signs {
+    if not met.any(sign => sign.0 == rank) { faults.add(:missing(rank)) }
+    later = met.first_where(sign => sign.0 > rank)
+    next_ft = if rank == @row.signs.size - 1 {
+      0
+    } else {
+      met.first_where(sign => sign.0 == rank + 1)?.1
+    }
+
+    for (_, feet) in met.filter(sign => sign.0 == rank) {
+      if later is some((_, later_ft)) and later_ft >= feet {
+        faults.add(:out_of_order(rank, feet))
+        continue
+      }
+
+      gap_ft = feet - (next_ft else continue)
+      if gap_ft < spacing.min_ft { faults.add(:too_close(rank, feet, gap_ft, spacing.min_ft)) }
+      if spacing.max_ft is some(max_ft) and gap_ft > max_ft {
+        faults.add(:too_far(rank, feet, gap_ft, max_ft))
+      }
+    }
+  }
+
+  faults
+}
+
 fn Drive.read_signs(self, edit verdict: Verdict, onward_ft: Int) {
   met = @signs_met()
   if met.first() is some((_, feet)) and verdict.queue_ft is some(queue_ft) {
-    verdict.has_late_warning = onward_ft + feet < queue_ft + @row.warning_ft
+    if onward_ft + feet < queue_ft + @row.warning_ft { verdict.late_first_sign = @place(feet) }
   }
 
+  verdict.sign_faults = @sign_faults()
   verdict.has_bad_signs = met.first() is not some((0, _))
   for index, (rank, feet) in met {
     (next_rank, next_feet) =
@@ -111,7 +179,7 @@ fn Drive.hides(self, target: Int, height: Int) -> Bool {
 fn Drive.look(self, edit verdict: Verdict, queue_ft: Int?, has_flagger: Bool) {
   if has_flagger and @hides(0, @heights.flagger_ft.units) { verdict.hides_flagger = true }
   for target in 0..=min(queue_ft else 0, @joined_ft) {
-    if @hides(target, @heights.vehicle_ft.units) { verdict.hidden_ft += 1 }
+    if @hides(target, @heights.vehicle_ft.units) { verdict.hidden.add(@place(target)) }
     if @level(min(target + @row.sight_ft, @joined_ft)) is none { verdict.is_unsurveyed = true }
   }
 }
@@ -162,6 +230,7 @@ fn side_verdict(site: Layout, agency: Tables, road: SideRoad) -> Verdict {
     heights: agency.heights,
     stop: 0,
     back: 1,
+    is_side_road: true,
   }
 
   if site.up.flagger <= road.junction <= site.down.flagger {
@@ -259,7 +328,7 @@ fn random_signs(edit rng: Rng, row: Row, stop: Int, back: Int) -> List<Sign> {
   if rng.below(4) == 0 {
     signs.push(Sign {
       at: stop + back * (rng.below(45) - 3),
-      sign: ["A", "B", "C", "X"][rng.below(4)],
+      sign: ["A", "B", "C", "D", "X"][rng.below(5)],
     })
   }
 
@@ -333,9 +402,17 @@ test "the random layouts include ones that pass, and every kind of problem" {
   verdicts = cases.flat_map(((site, agency)) => model(site, agency))
   expect verdicts.any(verdict => verdict.queue_ft is none)
   expect verdicts.any(verdict => verdict.has_bad_signs)
-  expect verdicts.any(verdict => verdict.has_late_warning)
+  expect verdicts.any(verdict => verdict.late_first_sign is not none)
   expect verdicts.any(verdict => verdict.lacks_flagger)
   expect verdicts.any(verdict => verdict.hides_flagger)
-  expect verdicts.any(verdict => verdict.hidden_ft > 0)
+  expect verdicts.any(verdict => verdict.hidden.any(place => place.0))
+  expect verdicts.any(verdict => verdict.hidden.any(place => not place.0))
   expect verdicts.any(verdict => verdict.is_unsurveyed)
+
+  faults = verdicts.flat_map(verdict => verdict.sign_faults.keys())
+  expect faults.has(:no_warning)
+  expect faults.any(fault => fault is :missing(_))
+  expect faults.any(fault => fault is :out_of_order(_, _))
+  expect faults.any(fault => fault is :too_close(_, _, _, _))
+  expect faults.any(fault => fault is :too_far(_, _, _, _))
 }
