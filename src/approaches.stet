@@ -12,11 +12,17 @@ pub data Approach {
   kind: RoadKind,
   mph: Mph,
   signing: Signing,
-  legs: List<Leg>,   // in the order that they're driven
-  queue_end: Spot?,  // at its longest, or none if it grows without end
+  uncounted: List<Sign>,  // its own road's signs that are no warning
+  legs: List<Leg>,        // in the order that they're driven
+  queue_end: Spot?,       // at its longest, or none if it grows without end
 }
 
 pub type Road = main | side
+
+// The road that these drivers start on.
+pub fn Approach.own_road(self) -> Road {
+  if @kind == :main_road { :main } else { :side }
+}
 
 // A station of one of the roads, and the distance to drive from there to the head of the queue.
 pub data Spot { road: Road, station: Int, to_go_ft: Int }
@@ -29,7 +35,7 @@ pub fn Track.spot(self, feet_before: Int) -> Spot {
 }
 
 // The signs that an approach relies on, and the row of the tables that they're held to.
-pub data Signing { track: Track, row: Row, placed: List<Placed>, uncounted: List<Sign> }
+pub data Signing { track: Track, row: Row, placed: List<Placed> }
 
 // The part of an approach that's on one road, in feet back from its end.
 pub data Leg {
@@ -89,6 +95,7 @@ fn Scene.main_road(self, heading: Heading) -> Approach {
     kind: :main_road,
     mph: direction.mph,
     signing: signing_on(track, direction.signs, row),
+    uncounted: uncounted_on(track, direction.signs, row),
     legs: [@leg(track, :flagger, @site.profile, row, queue_ft)],
     queue_end: queue_ft.map(feet => track.spot(feet)),
   }
@@ -104,6 +111,7 @@ fn Scene.side_road_inside(self, road: SideRoad) -> Approach {
     kind: :side_road_inside,
     mph: road.mph,
     signing: signing_on(track, road.signs, row),
+    uncounted: uncounted_on(track, road.signs, row),
     legs: [@leg(track, end, road.profile, row, queue_ft)],
     queue_end: queue_ft.map(feet => track.spot(feet)),
   }
@@ -121,7 +129,8 @@ fn Scene.side_road_outside(self, road: SideRoad, heading: Heading) -> Approach {
     name: road.name,
     kind: :side_road_outside,
     mph: road.mph,
-    signing: Signing { ..through.signing, placed: passed, uncounted: [] },
+    signing: Signing { ..through.signing, placed: passed },
+    uncounted: uncounted_on(track, road.signs, row),
     legs: through.legs.map(leg => leg.joined_at(junction_ft)),
     queue_end: through.queue_end,
   }
@@ -161,13 +170,13 @@ fn Leg.joined_at(self, feet: Size) -> Leg {
 }
 
 fn signing_on(track: Track, posted: [Sign], row: Row) -> Signing {
-  var placed = List<Placed>(), uncounted = List<Sign>()
-  for sign in posted {
-    match signs.place(sign, track.ruler, row.signs) {
-      some(warning) => placed.push(warning)
-      none => uncounted.push(sign)
-    }
+  Signing {
+    track,
+    row,
+    placed: posted.filter_map(sign => signs.place(sign, track.ruler, row.signs)),
   }
+}
 
-  Signing { track, row, placed, uncounted }
+fn uncounted_on(track: Track, posted: [Sign], row: Row) -> List<Sign> {
+  posted.filter(sign => signs.place(sign, track.ruler, row.signs) is none)
 }

@@ -30,6 +30,7 @@ data Verdict {
   queue_ft: Int?,
   has_bad_signs: Bool = false,
   sign_faults: Set<SignFault> = Set(),
+  uncounted: List<Sign> = [],
   late_first_sign: Place? = none,
   lacks_flagger: Bool = false,
   hides_flagger: Bool = false,
@@ -53,6 +54,7 @@ fn place_of(spot: Spot) -> Place { (spot.road == :side, spot.station) }
 
 fn verdict_of(checked: Checked) -> Verdict {
   var verdict = Verdict { queue_ft: checked.approach.queue_end?.to_go_ft else -1 }
+  verdict.uncounted = checked.approach.uncounted
   for problem in checked.problems {
     match problem {
       :no_warning => verdict.sign_faults.add(:no_warning)
@@ -110,6 +112,12 @@ fn Drive.signs_met(self) -> List<(Int, Int)> {
   }
 
   met
+}
+
+fn Drive.uncounted(self) -> List<Sign> {
+  @signs.filter(sign => {
+    (sign.at - @stop) * @back <= 0 or not @row.signs.any(spacing => spacing.sign == sign.sign)
+  })
 }
 
 // Names what's wrong with the signs. `read_signs` works out separately whether anything is.
@@ -185,7 +193,7 @@ fn Drive.look(self, edit verdict: Verdict, queue_ft: Int?, has_flagger: Bool) {
 }
 
 fn Drive.verdict(self, queue_ft: Int?, has_flagger: Bool = true) -> Verdict {
-  var verdict = Verdict { queue_ft, lacks_flagger: not has_flagger }
+  var verdict = Verdict { queue_ft, uncounted: @uncounted(), lacks_flagger: not has_flagger }
   @read_signs(edit verdict, 0)
   @look(edit verdict, queue_ft, has_flagger)
   verdict
@@ -244,9 +252,11 @@ fn side_verdict(site: Layout, agency: Tables, road: SideRoad) -> Verdict {
   is_blocked = (queue_ft else 999) >= rest.joined_ft
   meets_all =
     Set.of(rest.signs_met().map(met => met.0)) == Set.of(whole.signs_met().map(met => met.0))
-  if meets_all and not is_blocked and side.signs_met().is_empty() { return rest.verdict(queue_ft) }
+  if meets_all and not is_blocked and side.signs_met().is_empty() {
+    return Verdict { ..rest.verdict(queue_ft), uncounted: side.uncounted() }
+  }
 
-  var verdict = Verdict { queue_ft }
+  var verdict = Verdict { queue_ft, uncounted: side.uncounted() }
   if is_blocked {
     verdict.queue_ft = own_queue.map(feet => feet + rest.joined_ft)
   }

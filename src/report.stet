@@ -50,8 +50,8 @@ fn section(checked: Checked) -> Text {
     lines.push("  The queue reaches back {end.to_go_ft} ft, to {place(end)}.")
   }
 
-  for sign in approach.signing.uncounted {
-    at = station(approach.signing.track.road, sign.at)
+  for sign in approach.uncounted {
+    at = station(approach.own_road(), sign.at)
     lines.push("  {sign.sign} at {at} isn't counted: it's not in the table, or comes too late.")
   }
 

@@ -1,5 +1,5 @@
-import ./layout { Layout }
-import ./samples { flat_road, sample_tables, series_at }
+import ./layout { Layout, SideRoad }
+import ./samples { flat_road, sample_tables, series_at, side_road }
 
 // The report's paragraphs: its heading, each approach, and the verdict.
 fn paragraphs(site: Layout) -> List<Text> {
@@ -44,4 +44,13 @@ test "an overloaded lane doesn't stop the other checks" {
       - Profile too short: sight lines need heights for station 2640 to 2699.
     """
   expect paragraphs(site)[3] == "FAIL: problems on 2 of 2 approaches.\n"
+}
+
+test "a side road's misspelled sign is pointed out, even if the main road's signs serve it" {
+  road = SideRoad { ..side_road(100), signs: samples.posted([(300, "ROADWORK AHEAD")]) }
+  expect paragraphs(Layout { ..flat_road(), side_roads: [road] })[3] == """
+    Lane (side road outside the zone, 25 mph): ok
+      The queue reaches back 375 ft, to station 2625.
+      ROADWORK AHEAD at side station 300 isn't counted: it's not in the table, or comes too late.
+    """
 }
