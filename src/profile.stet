@@ -15,7 +15,14 @@ pub type Heading = up | down
 // Measures a road as an approaching driver would, in feet before the station `end`.
 pub data Ruler { end: Station, heading: Heading }
 
+// Traffic that's heading up comes from the lower stations.
+pub spec fn station_before(ruler: Ruler, feet: Int) -> Int {
+  ruler.end + if ruler.heading == :up { -feet } else { feet }
+}
+
 pub fn Ruler.station(self, feet_before: Int) -> Int {
+  claim result == station_before(self, feet_before)
+
   match @heading {
     :up => @end - feet_before
     :down => @end + feet_before
@@ -24,7 +31,7 @@ pub fn Ruler.station(self, feet_before: Int) -> Int {
 
 // This is negative for a station that's past the end.
 pub fn Ruler.feet_before(self, station: Station) -> Int {
-  claim @station(result) == station
+  claim station_before(self, result) == station
 
   match @heading {
     :up => @end - station
@@ -36,9 +43,30 @@ fn stations_rise(points: [Point]) -> Bool {
   every index in 1..points.size { points[index - 1].0 < points[index].0 }
 }
 
+pub spec fn is_surveyed(profile: Profile, station: Int) -> Bool {
+  profile[0].0 <= station <= profile[profile.size - 1].0
+}
+
+// The average of the surveyed heights on either side, weighted by nearness and rounded down.
+pub spec fn surveyed_level(profile: Profile, station: Int) -> Int {
+  opaque
+
+  index = profile[1..].find_where(point => station <= point.0) else return 0
+  ((from, near), (to, far)) = (profile[index], profile[index + 1])
+  (near.units * (to - station) + far.units * (station - from)).floor_div(to - from)
+}
+
+// No surveyed crest is shaved off, and no dip is filled in.
+pub proof fn survey_points_are_kept(profile: Profile, index: Size) {
+  require index < profile.size
+
+  claim surveyed_level(profile, profile[index].0) == profile[index].1.units
+}
+
 // Rounds down to a whole Level. Returns none where the road wasn't surveyed.
 fn level_at(profile: Profile, station: Int) -> Level? {
-  claim (result is not none) == (profile[0].0 <= station <= profile[profile.size - 1].0)
+  claim (result is not none) == is_surveyed(profile, station)
+  claim if result is some(level) { level == surveyed_level(profile, station) }
 
   if station < profile[0].0 or station > profile[profile.size - 1].0 { return none }
   index = 1 + profile[1..].partition_point(point => point.0 < station)
@@ -51,10 +79,14 @@ fn level_at(profile: Profile, station: Int) -> Level? {
 // Returns the pavement's level at each whole foot, from the ruler's end back to `feet` before it.
 // The list stops short where the survey does.
 pub fn ground(profile: Profile, ruler: Ruler, feet: Size) -> List<Level> {
-  // No level is made up for road that wasn't surveyed.
+  // Each level is the survey's, and none is made up for road that wasn't surveyed.
   claim every foot in 0..result.size {
-    profile[0].0 <= ruler.station(foot) <= profile[profile.size - 1].0
+    is_surveyed(profile, station_before(ruler, foot))
+      and result[foot] == surveyed_level(profile, station_before(ruler, foot))
   }
+
+  claim result.size <= feet + 1
+  claim result.size == feet + 1 or not is_surveyed(profile, station_before(ruler, result.size))
 
   var levels = List<Level>()
   for foot in 0..feet + 1 {
