@@ -2,6 +2,7 @@
 import ./approaches { Approach, Leg, Spot, Track }
 import ./layout { Layout }
 import ./queues { Flow }
+import ./safety
 import ./sight { BlindSpot, Block }
 import ./signs
 import ./tables { Heights, Tables }
@@ -53,7 +54,14 @@ pub fn run(site: Layout, agency: Tables) -> Outcome {
 
   // An overloaded lane never passes.
   claim if succeeds and result.passes() {
-    site.total_vph() <= result.flow.capacity_vph and site.total_vph() < agency.queues.lane_vph
+    safety.arriving_vph(site) <= result.flow.capacity_vph
+      and safety.arriving_vph(site) < agency.queues.lane_vph
+      and result.flow.cycle_seconds is some(cycle)
+      and safety.can_clear(site, agency.queues, cycle)
+  }
+
+  claim if succeeds {
+    safety.is_cycle(site, agency.queues, result.flow.cycle_seconds)
   }
 
   // Nobody can drive into the work zone from a side road with no sign or no flagger.

@@ -1,6 +1,7 @@
 // The contractor's layout: the road, its side roads, the signs and the traffic counts.
 import json { Json }
 import ./profile { Heading, Profile, Ruler }
+import ./safety
 import ./units { Mph, Name, Station, Vph }
 
 // The work zone runs from one of the main road's flaggers to the other.
@@ -61,9 +62,15 @@ pub fn Layout.heading_from(self, road: SideRoad) -> Heading? {
 // The traffic that one of the main road's flaggers stops. The counts don't say which way side
 // traffic turns, so all of it is taken to head for the work zone.
 pub fn Layout.vph_at_flagger(self, heading: Heading) -> Int {
+  claim result == safety.stopped_vph(self, heading)
+
   @direction(heading).vph
     + @side_roads.sum(road => if @heading_from(road) == heading { road.vph } else { 0 })
 }
 
 // All the traffic that has to share the open lane.
-pub fn Layout.total_vph(self) -> Int { @up.vph + @down.vph + @side_roads.sum(road => road.vph) }
+pub fn Layout.total_vph(self) -> Int {
+  claim result == safety.arriving_vph(self)
+
+  @up.vph + @down.vph + @side_roads.sum(road => road.vph)
+}

@@ -1,6 +1,7 @@
 // Estimates queues. In one cycle, each direction of the main road and each side road inside the
 // work zone gets a turn, and after each turn everyone waits for the lane to empty.
 import ./layout { Layout }
+import ./safety
 import ./tables { CycleSeconds, QueueRules }
 import ./units { Mph }
 
@@ -21,6 +22,7 @@ fn crossing_seconds(feet: Int, mph: Mph) -> Int {
 // whole zone too, since its drivers may leave by either end.
 fn idle_seconds(site: Layout, rules: QueueRules) -> Int {
   claim result >= 2
+  claim result == safety.lost_seconds(site, rules)
 
   turns = 2 + site.side_roads.count(road => site.heading_from(road) is none)
   turns * (crossing_seconds(site.zone_ft(), site.zone_mph) + rules.changeover_seconds)
@@ -50,12 +52,15 @@ fn shortest_cycle(arriving_vph: Int, idle: Int, rules: QueueRules) -> CycleSecon
 }
 
 pub fn flow(site: Layout, rules: QueueRules) -> Flow {
+  claim result.arriving_vph == safety.arriving_vph(site)
+  claim safety.is_cycle(site, rules, result.cycle_seconds)
+
   // Taking turns never clears as much as the lane would carry one way.
-  claim if result.cycle_seconds is not none { site.total_vph() < rules.lane_vph }
+  claim if result.cycle_seconds is not none { safety.arriving_vph(site) < rules.lane_vph }
 
   // The capacity in the report is exactly where the verdict changes.
-  claim if site.total_vph() > 0 {
-    (result.cycle_seconds is none) == (site.total_vph() > result.capacity_vph)
+  claim if safety.arriving_vph(site) > 0 {
+    (result.cycle_seconds is none) == (safety.arriving_vph(site) > result.capacity_vph)
   }
 
   idle = idle_seconds(site, rules)
@@ -72,6 +77,7 @@ pub fn flow(site: Layout, rules: QueueRules) -> Flow {
 pub fn length_ft(vph: Int, cycle: CycleSeconds, rules: QueueRules) -> Int {
   require vph >= 0
 
+  claim result == safety.queue_ft(vph, cycle, rules)
   claim result >= rules.feet_per_vehicle
   claim result * seconds_per_hour * 100
     >= vph * cycle * rules.surge_percent * rules.feet_per_vehicle
