@@ -170,6 +170,8 @@ fn Leg.joined_at(self, feet: Size) -> Leg {
 }
 
 fn signing_on(track: Track, posted: [Sign], row: Row) -> Signing {
+  claim result.placed == posted.filter_map(sign => signs.counts_as(sign, track.ruler, row.signs))
+
   Signing {
     track,
     row,

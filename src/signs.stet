@@ -13,8 +13,27 @@ pub type Fault =
   | too_close(sign: Placed, gap_ft: Int, min_ft: Int)
   | too_far(sign: Placed, gap_ft: Int, max_ft: Int)
 
+// A sign counts if it has a name from the series, and drivers pass it before the ruler's end.
+pub spec fn counts_as(sign: Sign, ruler: Ruler, series: [Spacing]) -> Placed? {
+  feet = if ruler.heading == :up { ruler.end - sign.at } else { sign.at - ruler.end }
+  if feet <= 0 { return none }
+  rank =
+    try series.find_where(spacing => unicode.name_key(spacing.sign) == unicode.name_key(sign.sign))
+  Placed { rank, feet }
+}
+
 // Returns none for a sign that's no warning: one that isn't in the series, or that comes too late.
 pub fn place(sign: Sign, ruler: Ruler, series: [Spacing]) -> Placed? {
+  claim result == counts_as(sign, ruler, series)
+
+  // A sign that counts is the one that the tables name, and is where the layout put it.
+  claim if result is some(placed) {
+    placed.rank < series.size
+      and unicode.name_key(series[placed.rank].sign) == unicode.name_key(sign.sign)
+      and placed.feet > 0
+      and profile.station_before(ruler, placed.feet) == sign.at
+  }
+
   key = unicode.name_key(sign.sign)
   rank = try series.find_where(spacing => unicode.name_key(spacing.sign) == key)
   feet = ruler.feet_before(sign.at)
