@@ -1,11 +1,14 @@
 // Describes the drive toward the work zone from each way in: its signs, its ground and its queue.
+part proofs/legs
+
 import ./layout { Layout, SideRoad, Sign }
 import ./profile { Heading, Profile, Ruler }
 import ./queues
+import ./safety { Drive }
 import ./sight { View }
 import ./signs { Placed }
-import ./tables { CycleSeconds, RoadKind, Row, Tables }
-import ./units { Mph, Name }
+import ./tables { CycleSeconds, Heights, RoadKind, Row, Tables }
+import ./units { Height, Mph, Name }
 
 pub data Approach {
   name: Name,
@@ -49,6 +52,29 @@ pub data Leg {
 // What drivers come to at the end of a leg. `open_lane` is the work zone, with nobody to stop them.
 pub type End = flagger | junction | open_lane
 
+pub spec fn is_safe(approach: Approach, heights: Heights) -> Bool {
+  signs.follow_series(approach.signing.placed, approach.signing.row.signs)
+    and is_warned_in_time(approach)
+    and every leg in approach.legs { is_clear(leg, heights) }
+}
+
+spec fn is_warned_in_time(approach: Approach) -> Bool {
+  signing = approach.signing
+  queue_end = approach.queue_end else return false
+  any sign in signing.placed {
+    signing.track.onward_ft + sign.feet >= queue_end.to_go_ft + signing.row.warning_ft
+  }
+}
+
+pub spec fn is_clear(leg: Leg, heights: Heights) -> Bool {
+  leg.end != :open_lane
+    and leg.view.ground.size > leg.length_ft
+    and (if leg.end == :flagger { sight.is_visible(leg.view, heights.flagger_ft, 0) })
+    and every target in 0..=leg.stopped_ft {
+      sight.is_visible(leg.view, heights.vehicle_ft, target)
+    }
+}
+
 // What all the approaches of one layout are built from.
 data Scene { site: read Layout, agency: read Tables, cycle: CycleSeconds? }
 
@@ -70,6 +96,11 @@ pub fn list(site: Layout, agency: Tables, cycle: CycleSeconds?) -> List<Approach
 
   claim if succeeds { (result[0].queue_end is none) == (cycle is none) }
 
+  claim if succeeds {
+    is_safe(result[0], agency.heights) == safety.main_road_is_safe(site, agency, :up, cycle)
+      and is_safe(result[1], agency.heights) == safety.main_road_is_safe(site, agency, :down, cycle)
+  }
+
   scene = Scene { site, agency, cycle }
   var all: List<Approach> = [scene.main_road(:up), scene.main_road(:down)]
   for done, road in site.side_roads {
@@ -86,6 +117,10 @@ pub fn list(site: Layout, agency: Tables, cycle: CycleSeconds?) -> List<Approach
 }
 
 fn Scene.main_road(self, heading: Heading) -> Approach {
+  claim if succeeds {
+    is_safe(result, @agency.heights) == safety.main_road_is_safe(@site, @agency, heading, @cycle)
+  }
+
   direction = @site.direction(heading)
   row = @agency.row(:main_road, direction.mph)
   track = Track { road: :main, ruler: @site.ruler(heading) }
@@ -151,6 +186,14 @@ fn Scene.queue_ft(self, vph: Int) -> Int? { queues.length_ft(vph, try @cycle, @a
 
 // With no length for the queue, only the end of the leg has to be seen.
 fn Scene.leg(self, track: Track, end: End, points: Profile, row: Row, queue_ft: Int?) -> Leg {
+  spec drive = Drive { profile: points, ruler: track.ruler, row, heights: @agency.heights }
+  claim traces(result, drive)
+  claim is_clear(result, @agency.heights)
+      == (end != :open_lane
+        and drive.is_clear((queue_ft else 0) + row.sight_ft, queue_ft else 0, end == :flagger)) by {
+    same_sight_lines(result, drive)
+  }
+
   stopped_ft = queue_ft else 0
   length_ft = stopped_ft + row.sight_ft
   ground = profile.ground(points, track.ruler, length_ft)

@@ -1,5 +1,5 @@
 // Judges each approach by itself, and the layout by all of them.
-import ./approaches { Approach, Leg, Spot, Track }
+import ./approaches { Approach, Leg, Spot, Track, is_clear, is_safe }
 import ./layout { Layout }
 import ./queues { Flow }
 import ./safety
@@ -22,34 +22,19 @@ pub data Outcome { flow: Flow, checked: List<Checked> }
 
 pub fn Outcome.passes(self) -> Bool { @checked.all(one => one.problems.is_empty()) }
 
-spec fn is_safe(approach: Approach, heights: Heights) -> Bool {
-  signs.follow_series(approach.signing.placed, approach.signing.row.signs)
-    and is_warned_in_time(approach)
-    and every leg in approach.legs { is_clear(leg, heights) }
-}
-
-spec fn is_warned_in_time(approach: Approach) -> Bool {
-  signing = approach.signing
-  queue_end = approach.queue_end else return false
-  any sign in signing.placed {
-    signing.track.onward_ft + sign.feet >= queue_end.to_go_ft + signing.row.warning_ft
-  }
-}
-
-spec fn is_clear(leg: Leg, heights: Heights) -> Bool {
-  leg.end != :open_lane
-    and leg.view.ground.size > leg.length_ft
-    and (if leg.end == :flagger { sight.is_visible(leg.view, heights.flagger_ft, 0) })
-    and every target in 0..=leg.stopped_ft {
-      sight.is_visible(leg.view, heights.vehicle_ft, target)
-    }
-}
-
 pub fn run(site: Layout, agency: Tables) -> Outcome {
   // Each direction and each side road is judged, and the layout passes only if all are safe.
   claim if succeeds {
     result.checked.size == 2 + site.side_roads.size
       and result.passes() == every one in result.checked { is_safe(one.approach, agency.heights) }
+  }
+
+  // Each verdict follows from the layout and the tables as they were supplied.
+  claim if succeeds {
+    cycle = result.flow.cycle_seconds
+    result.checked[0].problems.is_empty() == safety.main_road_is_safe(site, agency, :up, cycle)
+      and result.checked[1].problems.is_empty()
+        == safety.main_road_is_safe(site, agency, :down, cycle)
   }
 
   // An overloaded lane never passes.

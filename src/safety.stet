@@ -1,8 +1,14 @@
 // What a safe layout is, in terms of the two input files alone. Only claims use this. It calls none
 // of the program's code, and has to stay that way, so that a slip there can't change it too.
-import ./layout { Layout, SideRoad }
-import ./profile { Heading }
-import ./tables { QueueRules }
+import ./layout { Direction, Layout, SideRoad, Sign }
+import ./profile { Heading, Profile, Ruler }
+import ./signs { Placed }
+import ./tables { Heights, QueueRules, Row, Tables }
+import ./units { Height }
+
+pub spec fn direction(site: Layout, heading: Heading) -> Direction {
+  if heading == :up { site.up } else { site.down }
+}
 
 pub spec fn is_inside(site: Layout, road: SideRoad) -> Bool {
   site.up.flagger <= road.junction <= site.down.flagger
@@ -15,7 +21,7 @@ pub spec fn feeds(site: Layout, road: SideRoad, heading: Heading) -> Bool {
 
 // The vehicles that reach one of the main road's flaggers in an hour.
 pub spec fn stopped_vph(site: Layout, heading: Heading) -> Int {
-  (if heading == :up { site.up.vph } else { site.down.vph })
+  direction(site, heading).vph
     + site.side_roads.sum(road => if feeds(site, road, heading) { road.vph } else { 0 })
 }
 
@@ -50,4 +56,73 @@ pub spec fn is_cycle(site: Layout, rules: QueueRules, cycle: Int?) -> Bool {
 // A cycle's arrivals times the surge, in whole vehicles, and never fewer than one.
 pub spec fn queue_ft(vph: Int, cycle: Int, rules: QueueRules) -> Int {
   max((vph * cycle * rules.surge_percent).ceil_div(360_000), 1) * rules.feet_per_vehicle
+}
+
+pub spec fn row_for(rows: [Row], mph: Int) -> Row? { rows.first_where(row => row.mph == mph) }
+
+// The drive along one road, to the end of `ruler`. Positions are in feet before that.
+pub spec data Drive { profile: Profile, ruler: Ruler, row: Row, heights: Heights }
+
+pub spec fn Drive.is_surveyed(self, feet: Int) -> Bool {
+  profile.is_surveyed(@profile, profile.station_before(@ruler, feet))
+}
+
+pub spec fn Drive.level(self, feet: Int) -> Int {
+  profile.surveyed_level(@profile, profile.station_before(@ruler, feet))
+}
+
+// The line from the driver's eye to the top of the target is above all the ground between them.
+pub spec fn Drive.sees(self, height: Height, target: Int, driver: Int) -> Bool {
+  top = @level(target) + height.units
+  eye = @level(driver) + @heights.eye_ft.units
+  every point in target + 1..driver {
+    (@level(point) - top) * (driver - target) < (eye - top) * (point - target)
+  }
+}
+
+// A driver who starts at `start_ft` sees the target all the way in from the sight distance.
+pub spec fn Drive.keeps_in_view(self, height: Height, target: Int, start_ft: Int) -> Bool {
+  every driver in target + 1..=min(target + @row.sight_ft, start_ft) {
+    @sees(height, target, driver)
+  }
+}
+
+// The road is surveyed from `start_ft` on, and hides no flagger and no foot of the queue.
+pub spec fn Drive.is_clear(self, start_ft: Int, queue: Int, has_flagger: Bool) -> Bool {
+  (every feet in 0..=start_ft { @is_surveyed(feet) })
+    and (if has_flagger { @keeps_in_view(@heights.flagger_ft, 0, start_ft) })
+    and every target in 0..=min(queue, start_ft) {
+      @keeps_in_view(@heights.vehicle_ft, target, start_ft)
+    }
+}
+
+pub spec fn Drive.counted(self, posted: [Sign]) -> [Placed] {
+  posted.filter_map(sign => signs.counts_as(sign, @ruler, @row.signs))
+}
+
+// The signs are as the row asks, and one of them gives enough warning of the queue.
+pub spec fn Drive.is_warned(self, met: [Placed], queue: Int) -> Bool {
+  signs.follow_series(met, @row.signs) and any sign in met { sign.feet >= queue + @row.warning_ft }
+}
+
+pub spec fn Drive.is_safe(self, posted: [Sign], queue: Int, has_flagger: Bool) -> Bool {
+  @is_warned(@counted(posted), queue) and @is_clear(queue + @row.sight_ft, queue, has_flagger)
+}
+
+// This is none if the tables have no row for that direction's speed.
+pub spec fn main_drive(site: Layout, agency: Tables, heading: Heading) -> Drive? {
+  way = direction(site, heading)
+  Drive {
+    profile: site.profile,
+    ruler: Ruler { end: way.flagger, heading },
+    row: try row_for(agency.main_road, way.mph),
+    heights: agency.heights,
+  }
+}
+
+pub spec fn main_road_is_safe(site: Layout, agency: Tables, heading: Heading, cycle: Int?) -> Bool {
+  drive = main_drive(site, agency, heading) else return false
+  seconds = cycle else return false
+  queue = queue_ft(stopped_vph(site, heading), seconds, agency.queues)
+  drive.is_safe(direction(site, heading).signs, queue, true)
 }
