@@ -67,6 +67,8 @@ spec fn is_warned_in_time(approach: Approach) -> Bool {
 }
 
 pub spec fn is_clear(leg: Leg, heights: Heights) -> Bool {
+  opaque
+
   leg.end != :open_lane
     and leg.view.ground.size > leg.length_ft
     and (if leg.end == :flagger { sight.is_visible(leg.view, heights.flagger_ft, 0) })
@@ -99,6 +101,10 @@ pub fn list(site: Layout, agency: Tables, cycle: CycleSeconds?) -> List<Approach
   claim if succeeds {
     is_safe(result[0], agency.heights) == safety.main_road_is_safe(site, agency, :up, cycle)
       and is_safe(result[1], agency.heights) == safety.main_road_is_safe(site, agency, :down, cycle)
+      and every index, road in site.side_roads {
+        is_safe(result[2 + index], agency.heights)
+          == safety.side_road_is_safe(site, agency, road, cycle)
+      }
   }
 
   scene = Scene { site, agency, cycle }
@@ -106,6 +112,10 @@ pub fn list(site: Layout, agency: Tables, cycle: CycleSeconds?) -> List<Approach
   for done, road in site.side_roads {
     invariant all.size == 2 + done
     invariant every index in 0..done { stands_for(all[2 + index], site.side_roads[index], site) }
+    invariant every index in 0..done {
+      is_safe(all[2 + index], agency.heights)
+        == safety.side_road_is_safe(site, agency, site.side_roads[index], cycle)
+    }
 
     all.push(match site.heading_from(road) {
       some(heading) => scene.side_road_outside(road, heading)
@@ -119,6 +129,22 @@ pub fn list(site: Layout, agency: Tables, cycle: CycleSeconds?) -> List<Approach
 fn Scene.main_road(self, heading: Heading) -> Approach {
   claim if succeeds {
     is_safe(result, @agency.heights) == safety.main_road_is_safe(@site, @agency, heading, @cycle)
+  }
+
+  claim if succeeds {
+    safety.main_drive(@site, @agency, heading) is some(drive)
+      and result.signing.row == drive.row
+      and result.signing.track.onward_ft == 0
+      and result.signing.placed == drive.counted(safety.direction(@site, heading).signs)
+      and result.legs.size == 1
+      and traces(result.legs[0], drive)
+      and result.legs[0].end == :flagger
+      and result.legs[0].length_ft == result.legs[0].stopped_ft + drive.row.sight_ft
+      and (result.queue_end is none) == (@cycle is none)
+      and if @cycle is some(seconds) and result.queue_end is some(end) {
+        end.to_go_ft == safety.queue_ft(safety.stopped_vph(@site, heading), seconds, @agency.queues)
+          and result.legs[0].stopped_ft == end.to_go_ft
+      }
   }
 
   direction = @site.direction(heading)
@@ -137,6 +163,12 @@ fn Scene.main_road(self, heading: Heading) -> Approach {
 }
 
 fn Scene.side_road_inside(self, road: SideRoad) -> Approach {
+  proved require safety.is_inside(@site, road)
+
+  claim if succeeds {
+    is_safe(result, @agency.heights) == safety.side_road_is_safe(@site, @agency, road, @cycle)
+  }
+
   row = @agency.row(:side_road_inside, road.mph)
   track = Track { road: :side, ruler: Ruler { end: road.flagger else 0, heading: :down } }
   end: End = if road.flagger is none { :open_lane } else { :flagger }
@@ -154,12 +186,24 @@ fn Scene.side_road_inside(self, road: SideRoad) -> Approach {
 
 // These drivers turn onto the main road, and then drive what's left of its approach.
 fn Scene.side_road_outside(self, road: SideRoad, heading: Heading) -> Approach {
+  proved require safety.feeds(@site, road, heading), road.flagger is none
+
+  claim if succeeds {
+    is_safe(result, @agency.heights) == safety.side_road_is_safe(@site, @agency, road, @cycle)
+  }
+
   row = @agency.row(:side_road_outside, road.mph)
   through = @main_road(heading)
   junction_ft = @site.ruler(heading).feet_before(road.junction)
   track = Track { road: :side, ruler: Ruler { end: 0, heading: :down }, onward_ft: junction_ft }
   own_signing = signing_on(track, road.signs, row)
   passed = through.signing.placed.filter(sign => sign.feet < junction_ft)
+  spec main_signs = through.signing.placed
+  prove safety.side_drive(@site, @agency, road) is some(side)
+    and side.row == row
+    and side.ruler == track.ruler
+    and own_signing.placed == side.counted(road.signs)
+  proof joining_keeps_the_view(@site, @agency, heading, through.legs[0], junction_ft)
   var approach = Approach {
     name: road.name,
     kind: :side_road_outside,
@@ -172,6 +216,7 @@ fn Scene.side_road_outside(self, road: SideRoad, heading: Heading) -> Approach {
 
   misses_a_sign = through.signing.placed.any(sign => not passed.any(seen => seen.rank == sign.rank))
   is_blocked = not (through.queue_end is some(end) and end.to_go_ft < junction_ft)
+  prove misses_a_sign == not main_signs.all(sign => passed.any(seen => seen.rank == sign.rank))
   if not misses_a_sign and not is_blocked and own_signing.placed.is_empty() { return approach }
 
   // While the main road's queue stands across the junction, another one forms on the side road.
@@ -179,6 +224,11 @@ fn Scene.side_road_outside(self, road: SideRoad, heading: Heading) -> Approach {
   if is_blocked { approach.queue_end = queue_ft.map(feet => track.spot(feet)) }
   approach.signing = own_signing
   approach.legs.insert(0, @leg(track, :junction, road.profile, row, queue_ft))
+  prove is_safe(approach, @agency.heights)
+    == (signs.follow_series(approach.signing.placed, row.signs)
+      and is_warned_in_time(approach)
+      and is_clear(approach.legs[0], @agency.heights)
+      and is_clear(approach.legs[1], @agency.heights))
   approach
 }
 

@@ -35,6 +35,14 @@ pub fn run(site: Layout, agency: Tables) -> Outcome {
     result.checked[0].problems.is_empty() == safety.main_road_is_safe(site, agency, :up, cycle)
       and result.checked[1].problems.is_empty()
         == safety.main_road_is_safe(site, agency, :down, cycle)
+      and every index, road in site.side_roads {
+        result.checked[2 + index].problems.is_empty()
+          == safety.side_road_is_safe(site, agency, road, cycle)
+      }
+  }
+
+  claim if succeeds {
+    result.passes() == safety.layout_is_safe(site, agency, result.flow.cycle_seconds)
   }
 
   // An overloaded lane never passes.

@@ -55,6 +55,8 @@ pub spec fn is_cycle(site: Layout, rules: QueueRules, cycle: Int?) -> Bool {
 
 // A cycle's arrivals times the surge, in whole vehicles, and never fewer than one.
 pub spec fn queue_ft(vph: Int, cycle: Int, rules: QueueRules) -> Int {
+  opaque
+
   max((vph * cycle * rules.surge_percent).ceil_div(360_000), 1) * rules.feet_per_vehicle
 }
 
@@ -89,6 +91,8 @@ pub spec fn Drive.keeps_in_view(self, height: Height, target: Int, start_ft: Int
 
 // The road is surveyed from `start_ft` on, and hides no flagger and no foot of the queue.
 pub spec fn Drive.is_clear(self, start_ft: Int, queue: Int, has_flagger: Bool) -> Bool {
+  opaque
+
   (every feet in 0..=start_ft { @is_surveyed(feet) })
     and (if has_flagger { @keeps_in_view(@heights.flagger_ft, 0, start_ft) })
     and every target in 0..=min(queue, start_ft) {
@@ -125,4 +129,49 @@ pub spec fn main_road_is_safe(site: Layout, agency: Tables, heading: Heading, cy
   seconds = cycle else return false
   queue = queue_ft(stopped_vph(site, heading), seconds, agency.queues)
   drive.is_safe(direction(site, heading).signs, queue, true)
+}
+
+// A side road is driven to its flagger, or to the junction if it has none.
+pub spec fn side_drive(site: Layout, agency: Tables, road: SideRoad) -> Drive? {
+  rows = if is_inside(site, road) { agency.side_road_inside } else { agency.side_road_outside }
+  Drive {
+    profile: road.profile,
+    ruler: Ruler { end: road.flagger else 0, heading: :down },
+    row: try row_for(rows, road.mph),
+    heights: agency.heights,
+  }
+}
+
+pub spec fn side_road_is_safe(site: Layout, agency: Tables, road: SideRoad, cycle: Int?) -> Bool {
+  opaque
+
+  side = side_drive(site, agency, road) else return false
+  seconds = cycle else return false
+  own_queue = queue_ft(road.vph, seconds, agency.queues)
+  if is_inside(site, road) {
+    return road.flagger is not none and side.is_safe(road.signs, own_queue, true)
+  }
+
+  // These drivers turn toward the work, and drive the last `junction_ft` of the main road.
+  heading: Heading = if feeds(site, road, :up) { :up } else { :down }
+  main = main_drive(site, agency, heading) else return false
+  junction_ft = (road.junction - main.ruler.end).abs()
+  queue = queue_ft(stopped_vph(site, heading), seconds, agency.queues)
+  if not main.is_clear(min(queue + main.row.sight_ft, junction_ft), queue, true) { return false }
+  if queue >= junction_ft { return side.is_safe(road.signs, own_queue, false) }
+
+  own_signs = side.counted(road.signs)
+  main_signs = main.counted(direction(site, heading).signs)
+  passed = main_signs.filter(sign => sign.feet < junction_ft)
+  if own_signs.is_empty() and main_signs.all(sign => passed.any(seen => seen.rank == sign.rank)) {
+    return main.is_warned(passed, queue)
+  }
+
+  side.is_warned(own_signs, queue - junction_ft) and side.is_clear(side.row.sight_ft, 0, false)
+}
+
+pub spec fn layout_is_safe(site: Layout, agency: Tables, cycle: Int?) -> Bool {
+  main_road_is_safe(site, agency, :up, cycle)
+    and main_road_is_safe(site, agency, :down, cycle)
+    and every road in site.side_roads { side_road_is_safe(site, agency, road, cycle) }
 }

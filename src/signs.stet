@@ -15,6 +15,8 @@ pub type Fault =
 
 // A sign counts if it has a name from the series, and drivers pass it before the ruler's end.
 pub spec fn counts_as(sign: Sign, ruler: Ruler, series: [Spacing]) -> Placed? {
+  opaque
+
   feet = if ruler.heading == :up { ruler.end - sign.at } else { sign.at - ruler.end }
   if feet <= 0 { return none }
   rank =
@@ -57,6 +59,8 @@ spec fn is_near_enough(sign: Placed, signs: [Placed], series: [Spacing]) -> Bool
 
 // Drivers meet every sign of the series, in order, and spaced as the tables say.
 pub spec fn follow_series(signs: [Placed], series: [Spacing]) -> Bool {
+  opaque
+
   (every rank in 0..series.size {
     any sign in signs { sign.rank == rank }
   })

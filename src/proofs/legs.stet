@@ -37,3 +37,23 @@ proof fn same_sight_lines(leg: Leg, drive: Drive) {
     }
   }
 }
+
+proof fn joining_keeps_the_view(
+  site: Layout,
+  agency: Tables,
+  heading: Heading,
+  leg: Leg,
+  feet: Size,
+) {
+  require safety.main_drive(site, agency, heading) is some(main) and traces(leg, main)
+  require leg.end == :flagger
+
+  claim if safety.main_drive(site, agency, heading) is some(main) {
+    is_clear(leg.joined_at(feet), agency.heights)
+      == main.is_clear(min(leg.length_ft, feet), leg.stopped_ft, true)
+  }
+
+  if safety.main_drive(site, agency, heading) is some(main) {
+    same_sight_lines(leg.joined_at(feet), main)
+  }
+}
