@@ -91,6 +91,7 @@ spec fn stands_for(approach: Approach, road: SideRoad, site: Layout) -> Bool {
 }
 
 pub fn list(site: Layout, agency: Tables, cycle: CycleSeconds?) -> List<Approach> {
+  claim succeeds == safety.has_every_row(site, agency)
   claim if succeeds {
     result.size == 2 + site.side_roads.size
       and every index, road in site.side_roads { stands_for(result[2 + index], road, site) }
@@ -111,6 +112,10 @@ pub fn list(site: Layout, agency: Tables, cycle: CycleSeconds?) -> List<Approach
   var all: List<Approach> = [scene.main_road(:up), scene.main_road(:down)]
   for done, road in site.side_roads {
     invariant all.size == 2 + done
+    invariant every index in 0..done {
+      safety.side_drive(site, agency, site.side_roads[index]) is not none
+    }
+
     invariant every index in 0..done { stands_for(all[2 + index], site.side_roads[index], site) }
     invariant every index in 0..done {
       is_safe(all[2 + index], agency.heights)
@@ -127,6 +132,7 @@ pub fn list(site: Layout, agency: Tables, cycle: CycleSeconds?) -> List<Approach
 }
 
 fn Scene.main_road(self, heading: Heading) -> Approach {
+  claim succeeds == (safety.main_drive(@site, @agency, heading) is not none)
   claim if succeeds {
     is_safe(result, @agency.heights) == safety.main_road_is_safe(@site, @agency, heading, @cycle)
   }
@@ -165,6 +171,7 @@ fn Scene.main_road(self, heading: Heading) -> Approach {
 fn Scene.side_road_inside(self, road: SideRoad) -> Approach {
   proved require safety.is_inside(@site, road)
 
+  claim succeeds == (safety.side_drive(@site, @agency, road) is not none)
   claim if succeeds {
     is_safe(result, @agency.heights) == safety.side_road_is_safe(@site, @agency, road, @cycle)
   }
@@ -188,6 +195,9 @@ fn Scene.side_road_inside(self, road: SideRoad) -> Approach {
 fn Scene.side_road_outside(self, road: SideRoad, heading: Heading) -> Approach {
   proved require safety.feeds(@site, road, heading), road.flagger is none
 
+  claim succeeds
+    == (safety.side_drive(@site, @agency, road) is not none
+      and safety.main_drive(@site, @agency, heading) is not none)
   claim if succeeds {
     is_safe(result, @agency.heights) == safety.side_road_is_safe(@site, @agency, road, @cycle)
   }

@@ -23,6 +23,9 @@ pub data Outcome { flow: Flow, checked: List<Checked> }
 pub fn Outcome.passes(self) -> Bool { @checked.all(one => one.problems.is_empty()) }
 
 pub fn run(site: Layout, agency: Tables) -> Outcome {
+  // A speed that the tables don't list is never guessed at, and any other layout gets a verdict.
+  claim succeeds == safety.has_every_row(site, agency)
+
   // Each direction and each side road is judged, and the layout passes only if all are safe.
   claim if succeeds {
     result.checked.size == 2 + site.side_roads.size

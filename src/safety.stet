@@ -175,3 +175,10 @@ pub spec fn layout_is_safe(site: Layout, agency: Tables, cycle: Int?) -> Bool {
     and main_road_is_safe(site, agency, :down, cycle)
     and every road in site.side_roads { side_road_is_safe(site, agency, road, cycle) }
 }
+
+// The right table has a row for the speed of each direction and each side road.
+pub spec fn has_every_row(site: Layout, agency: Tables) -> Bool {
+  main_drive(site, agency, :up) is not none
+    and main_drive(site, agency, :down) is not none
+    and every road in site.side_roads { side_drive(site, agency, road) is not none }
+}
