@@ -36,6 +36,15 @@ fn load<T: Json + Owned>(file: cli.File) -> T {
 }
 
 fn run(options: Options) -> Exit {
+  // The verdict is the check's, on the layout and the tables that were read.
+  claim if succeeds {
+    any check.run(site, agency) returned outcome {
+      (any load<Layout>(file) returned loaded { file == options.layout and loaded == site })
+        and (any load<Tables>(file) returned loaded { file == options.tables and loaded == agency })
+        and result == if outcome.passes() { :passed } else { :failed }
+    }
+  }
+
   site = load<Layout>(options.layout)
   agency = load<Tables>(options.tables)
   outcome = check.run(site, agency) catch e {
@@ -51,6 +60,9 @@ fn stop(exit: Exit, message: Str) -> u8 {
 }
 
 fn main() -> u8 {
+  // A layout that was looked at only gets 0 by passing. (`--help` looks at none.)
+  claim if result == 0 and run called { run(_) returned :passed }
+
   options = cli.read<Options>("flagger") catch e { return cli.report(e) }
   exit = run(options) catch failure {
     return match failure {
