@@ -112,15 +112,7 @@ pub fn list(site: Layout, agency: Tables, cycle: CycleSeconds?) -> List<Approach
   var all: List<Approach> = [scene.main_road(:up), scene.main_road(:down)]
   for done, road in site.side_roads {
     invariant all.size == 2 + done
-    invariant every index in 0..done {
-      safety.side_drive(site, agency, site.side_roads[index]) is not none
-    }
-
     invariant every index in 0..done { stands_for(all[2 + index], site.side_roads[index], site) }
-    invariant every index in 0..done {
-      is_safe(all[2 + index], agency.heights)
-        == safety.side_road_is_safe(site, agency, site.side_roads[index], cycle)
-    }
 
     all.push(match site.heading_from(road) {
       some(heading) => scene.side_road_outside(road, heading)
@@ -208,12 +200,14 @@ fn Scene.side_road_outside(self, road: SideRoad, heading: Heading) -> Approach {
   track = Track { road: :side, ruler: Ruler { end: 0, heading: :down }, onward_ft: junction_ft }
   own_signing = signing_on(track, road.signs, row)
   passed = through.signing.placed.filter(sign => sign.feet < junction_ft)
-  spec main_signs = through.signing.placed
+
+  // For the proof: this is the side road that was supplied, and the rest of the main road.
   prove safety.side_drive(@site, @agency, road) is some(side)
     and side.row == row
     and side.ruler == track.ruler
     and own_signing.placed == side.counted(road.signs)
   proof joining_keeps_the_view(@site, @agency, heading, through.legs[0], junction_ft)
+
   var approach = Approach {
     name: road.name,
     kind: :side_road_outside,
@@ -226,7 +220,6 @@ fn Scene.side_road_outside(self, road: SideRoad, heading: Heading) -> Approach {
 
   misses_a_sign = through.signing.placed.any(sign => not passed.any(seen => seen.rank == sign.rank))
   is_blocked = not (through.queue_end is some(end) and end.to_go_ft < junction_ft)
-  prove misses_a_sign == not main_signs.all(sign => passed.any(seen => seen.rank == sign.rank))
   if not misses_a_sign and not is_blocked and own_signing.placed.is_empty() { return approach }
 
   // While the main road's queue stands across the junction, another one forms on the side road.
@@ -234,6 +227,8 @@ fn Scene.side_road_outside(self, road: SideRoad, heading: Heading) -> Approach {
   if is_blocked { approach.queue_end = queue_ft.map(feet => track.spot(feet)) }
   approach.signing = own_signing
   approach.legs.insert(0, @leg(track, :junction, road.profile, row, queue_ft))
+
+  // For the proof: the side road's leg and the main road's are all that there is to drive.
   prove is_safe(approach, @agency.heights)
     == (signs.follow_series(approach.signing.placed, row.signs)
       and is_warned_in_time(approach)

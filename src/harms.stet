@@ -37,7 +37,6 @@ pub proof fn no_queue_outruns_its_warning(
     counted_signs_are_posted(drive, way.signs)
     prove drive.is_safe(way.signs, queue, true)
     prove drive.is_surveyed(queue + drive.row.sight_ft)
-    prove agency.main_road.has(drive.row)
   }
 }
 

@@ -27,8 +27,11 @@ proof fn same_sight_lines(leg: Leg, drive: Drive) {
     == (leg.end != :open_lane
       and drive.is_clear(leg.length_ft, leg.stopped_ft, leg.end == :flagger))
 
+  // With too short a survey, neither is clear. Otherwise they agree on each target.
   if leg.view.ground.size > leg.length_ft {
     same_view(leg, drive, drive.heights.flagger_ft, 0)
+
+    // The flagger is one target, and each foot of the queue is another.
     prove every target in 0..=leg.stopped_ft {
       sight.is_visible(leg.view, drive.heights.vehicle_ft, target)
         == drive.keeps_in_view(drive.heights.vehicle_ft, target, leg.length_ft)
@@ -38,6 +41,7 @@ proof fn same_sight_lines(leg: Leg, drive: Drive) {
   }
 }
 
+// Cutting a main road's leg at a junction leaves the view of a driver who starts there.
 proof fn joining_keeps_the_view(
   site: Layout,
   agency: Tables,
