@@ -37,3 +37,14 @@ test "a layout that makes no sense is refused" {
   expect refusal("1950", "1950.5") == `"up.signs[0].at": must be a whole number`
   expect refusal(`"vph": 420`, `"vph": -1`) == `"up.vph": must be 0 to 100000`
 }
+
+test "a speed or a count that's left out is never assumed" {
+  (field, written) = each(
+    ("zone_mph", `"zone_mph": 25,`),
+    ("up.mph", `"mph": 45,`),
+    ("up.vph", `"vph": 420,`),
+    ("side_roads[0].mph", `"mph": 25,`),
+    ("side_roads[0].vph", `"vph": 20,`),
+  )
+  expect refusal(written, "") == "\"{field}\": is needed"
+}

@@ -28,3 +28,28 @@ test "tables that are unclear or incomplete are refused" {
   expect refusal("ONE LANE", `ONE\nLANE`)
     == `"main_road[0].signs[1].sign": can't be blank or hold control characters`
 }
+
+// A default would be a number that the agency never supplied, and no claim can see one.
+test "no number in the tables has a default" {
+  (field, written) = each(
+    ("heights.eye_ft", `"eye_ft": 3.5,`),
+    ("heights.vehicle_ft", `"vehicle_ft": 2.0,`),
+    ("heights.flagger_ft", `, "flagger_ft": 3.5`),
+    ("queues.lane_vph", `"lane_vph": 1500,`),
+    ("queues.changeover_seconds", `"changeover_seconds": 8,`),
+    ("queues.longest_cycle_seconds", `"longest_cycle_seconds": 600,`),
+    ("queues.feet_per_vehicle", `"feet_per_vehicle": 25,`),
+    ("queues.surge_percent", ",\n    \"surge_percent\": 150"),
+    ("main_road[0].mph", `"mph": 45,`),
+    ("main_road[0].warning_ft", `"warning_ft": 360,`),
+    ("main_road[0].signs[0].min_ft", `, "min_ft": 350`),
+  )
+  expect refusal(written, "") == "\"{field}\": is needed"
+}
+
+test "what the tables may leave out isn't filled in" {
+  (first_table, _) = example.cut_text(",\n  \"side_road_inside\"")
+  tables = json.decode_strict<Tables>(first_table + "}")
+  expect tables.side_road_inside.is_empty() and tables.side_road_outside.is_empty()
+  expect tables.main_road[0].signs[0].max_ft is none
+}
