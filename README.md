@@ -52,10 +52,26 @@ In a cycle, each direction and each side road inside the zone gets one turn. Eac
 If there's none within `longest_cycle_seconds`, every approach fails. Otherwise a queue holds one cycle's arrivals times the surge, rounded up to whole vehicles.
 
 ## What's proved, and what's only tested
-Proved:
-- A layout never passes with more traffic than the reported capacity, and the cycle is the shortest that clears the arrivals. A queue's length has room for a cycle of the traffic that it's given. Adding up the traffic and the lost time is only tested.
-- Both directions and every side road are judged. The layout passes exactly when each has all its signs in order and spaced as its row says, has a sign far enough before its queue, and has clear sight lines over surveyed ground to the flagger and to every foot of the queue. Working out which signs, row, queue and ground belong to an approach is only tested.
-- A layout never passes if a side road inside the zone has no flagger or no sign.
-- Looking up a speed gives a supplied row for exactly that speed, or fails.
+src/safety.stet says what a safe layout is, in terms of the two input files and without calling the program's code. For every layout and set of tables, once they've been read, these are proved:
+- **The verdicts.** Each direction and each side road gets its own, and the layout passes exactly when all of them do. An approach passes exactly when:
+  - it has all its signs, in order and spaced as the row for its kind of road and its own speed says
+  - one of them is far enough before its queue
+  - its profile is long enough, and hides neither the flagger nor any foot of the queue, at the tables' heights and sight distance
+  - it has a flagger, if it's a side road inside the zone.
 
-Tested: every approach's verdict is compared with a separate, slow model on random layouts, and a crest's sight distance with the textbook formula. Reading the files, the report's words and the exit codes are tested on examples and damaged input. Numbers are checked against the ranges in src/units.stet and src/tables.stet as they're read, and overflow is checked at run time.
+  NOTES.md says which signs, queue and ground apply to a side road outside the zone. That choice is proved too.
+- **The traffic.** A layout never passes unless a cycle that the agency allows clears all of it, with every side road's count, and a turn for each one inside the zone. The cycle is the shortest that does, and the queues that are checked have exactly the length given under Queues.
+- **The tables.** A layout goes unchecked exactly when one of its approach speeds has no row in the right table.
+- **The ground.** Each height is on the straight grade between two surveyed points, rounded down to 0.001 ft.
+- **The harms,** in src/harms.stet. In a layout that passes, neither the signs nor the survey run out before the back of a main road's queue, and nobody gets from a side road to the work without passing a sign. No sight line goes through ground that's as high as both its ends.
+- **The exit code.** A check only exits with 0 if the layout that was read passes against the tables that were read.
+
+The proofs cover the calls that return, and take the `unicode` library's word for whether two sign names match. They show that the program follows the method described here, and not that the method suits a real road (see the open questions in NOTES.md).
+
+Only tested:
+- Which problems a failing approach lists. A separate, slow model checks them on random layouts, speeds and tables: each fault of the signs, each hidden station of a queue, the queue's length and the signs that aren't counted. The crest that's blamed and the stretch that's unsurveyed are tested on examples.
+- A crest's sight distance, against the textbook formula.
+- Reading the files, including that no number has a default, on examples and damaged input.
+- The report's words, including its PASS or FAIL line, and which exit code a pass, a fail or an error gets.
+
+Checked at run time: numbers against the ranges in src/units.stet and src/tables.stet as they're read, and overflow.
