@@ -64,7 +64,16 @@ test "the profile has to reach a sight distance past the queue" {
   expect problems_of(site, east).is_empty()
   expect problems_of(site, west)
     is [:unsurveyed(Spot { station: 4485, .. }, Spot { station: 4485, .. })]
+}
+
+test "the profile has to reach the flagger, and only what it lacks is asked for" {
+  var site = flat_road()
   site.profile = [(0, 100.0), (2999, 100.0)]
+  expect problems_of(site, east)
+    is [:unsurveyed(Spot { station: 3000, .. }, Spot { station: 3000, .. })]
+  expect problems_of(site, west)
+    is [:unsurveyed(Spot { station: 3800, .. }, Spot { station: 4485, .. })]
+  site.profile = [(0, 100.0), (each(2000, 2314), 100.0)]
   expect problems_of(site, east)
     is [:unsurveyed(Spot { station: 3000, .. }, Spot { station: 2315, .. })]
 }

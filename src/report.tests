@@ -54,3 +54,19 @@ test "a side road's misspelled sign is pointed out, even if the main road's sign
       ROADWORK AHEAD at side station 300 isn't counted: it's not in the table, or comes too late.
     """
 }
+
+test "a crest is reported even if the survey starts short of the junction" {
+  road = SideRoad {
+    ..side_road(2800),
+    profile: [(12, 100.0), (100, 112.0), (200, 112.0)],
+    signs: samples.posted([(400, "ROAD WORK AHEAD")]),
+  }
+
+  expect paragraphs(Layout { ..flat_road(), side_roads: [road] })[3] == """
+    Lane (side road outside the zone, 25 mph): 3 problems
+      The queue reaches back 250 ft, to side station 50.
+      - Queue hidden at side station 12 to 50: the crest at side station 100 leaves 86 ft of clear view to a vehicle at side station 50. Drivers need 155 ft.
+      - Profile too short: sight lines need heights for side station 0 to 11.
+      - Profile too short: sight lines need heights for side station 201 to 205.
+    """
+}
