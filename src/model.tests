@@ -35,7 +35,7 @@ data Verdict {
   lacks_flagger: Bool = false,
   hides_flagger: Bool = false,
   hidden: Set<Place> = Set(),
-  is_unsurveyed: Bool = false,
+  unsurveyed: Set<Place> = Set(),
 }
 
 fn fault_of(fault: signs.Fault) -> SignFault {
@@ -66,7 +66,12 @@ fn verdict_of(checked: Checked) -> Verdict {
       :hidden_queue(track, spot) => for feet in spot.first..=spot.last {
         verdict.hidden.add(place_of(track.spot(feet)))
       }
-      :unsurveyed(_, _) => verdict.is_unsurveyed = true
+      :unsurveyed(from, to) => {
+        expect from.road == to.road and from.to_go_ft <= to.to_go_ft
+        for station in min(from.station, to.station)..=max(from.station, to.station) {
+          verdict.unsurveyed.add((from.road == :side, station))
+        }
+      }
     }
   }
 
@@ -188,7 +193,10 @@ fn Drive.look(self, edit verdict: Verdict, queue_ft: Int?, has_flagger: Bool) {
   if has_flagger and @hides(0, @heights.flagger_ft.units) { verdict.hides_flagger = true }
   for target in 0..=min(queue_ft else 0, @joined_ft) {
     if @hides(target, @heights.vehicle_ft.units) { verdict.hidden.add(@place(target)) }
-    if @level(min(target + @row.sight_ft, @joined_ft)) is none { verdict.is_unsurveyed = true }
+  }
+
+  for feet in 0..=min((queue_ft else 0) + @row.sight_ft, @joined_ft) {
+    if @level(feet) is none { verdict.unsurveyed.add(@place(feet)) }
   }
 }
 
@@ -314,10 +322,13 @@ fn random_tables(edit rng: Rng) -> Tables {
   }
 }
 
+// Mostly it runs from about `from` to `to`, but it may be any part of that.
 fn random_profile(edit rng: Rng, from: Int, to: Int) -> Profile {
   roughness = 1 + rng.below(3) * 5000
-  var points = List<Point>(), station = from
-  while points.size < 2 or station < to {
+  start = if rng.below(8) == 0 { from + rng.below(to - from) } else { from }
+  end = if rng.below(8) == 0 { start + rng.below(to - start) } else { to }
+  var points = List<Point>(), station = start
+  while points.size < 2 or station < end {
     points.push((station, DecimalFeet.units(rng.below(roughness))))
     station += 1 + rng.below(12)
   }
@@ -417,7 +428,10 @@ test "the random layouts include ones that pass, and every kind of problem" {
   expect verdicts.any(verdict => verdict.hides_flagger)
   expect verdicts.any(verdict => verdict.hidden.any(place => place.0))
   expect verdicts.any(verdict => verdict.hidden.any(place => not place.0))
-  expect verdicts.any(verdict => verdict.is_unsurveyed)
+  expect verdicts.any(verdict => not verdict.unsurveyed.is_empty())
+  expect verdicts.any(
+    verdict => verdict.unsurveyed.has((true, 0)) and not verdict.hidden.is_empty()
+  )
 
   faults = verdicts.flat_map(verdict => verdict.sign_faults.keys())
   expect faults.has(:no_warning)
