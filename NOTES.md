@@ -19,7 +19,7 @@
 - A sign may be repeated. Every copy has to be in order, and is spaced to the first copy of the next sign. Two different signs at one station are out of order.
 - A distance equal to the table's passes.
 - Ground is worked out at each whole foot, rounded down to 0.001 ft. A sight line that touches it is blocked, and the view has to be unbroken for the whole sight distance.
-- A profile that's too short fails its approach. The part that it covers is still traced, provided that it includes the head of the queue.
+- A profile that's too short fails its approach. The part that it covers is still traced, and the report asks for just the stations that are missing.
 - A queue holds at least one vehicle, even where the count is zero.
 - When the lane is overloaded, signs and the view of the head of each queue are still checked.
 - A junction at a flagger's station is inside the zone. A flagger on a side road outside the zone is refused as input.

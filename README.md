@@ -69,7 +69,7 @@ src/safety.stet says what a safe layout is, in terms of the two input files and 
 The proofs cover the calls that return, and take the `unicode` library's word for whether two sign names match. They show that the program follows the method described here, and not that the method suits a real road (see the open questions in NOTES.md).
 
 Only tested:
-- Which problems a failing approach lists. A separate, slow model checks them on random layouts, speeds and tables: each fault of the signs, each hidden station of a queue, the queue's length and the signs that aren't counted. The crest that's blamed and the stretch that's unsurveyed are tested on examples.
+- Which problems a failing approach lists. A separate, slow model checks them on random layouts, speeds and tables: each fault of the signs, each hidden station of a queue, each unsurveyed station, the queue's length and the signs that aren't counted. The crest that's blamed is tested on examples.
 - A crest's sight distance, against the textbook formula.
 - Reading the files, including that no number has a default, on examples and damaged input.
 - The report's words, including its PASS or FAIL line, and which exit code a pass, a fail or an error gets.

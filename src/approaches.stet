@@ -2,7 +2,7 @@
 part proofs/legs
 
 import ./layout { Layout, SideRoad, Sign }
-import ./profile { Heading, Profile, Ruler }
+import ./profile { Heading, Level, Profile, Ruler }
 import ./queues
 import ./safety { Drive }
 import ./sight { View }
@@ -37,6 +37,12 @@ pub fn Track.spot(self, feet_before: Int) -> Spot {
   Spot { road: @road, station: @ruler.station(feet_before), to_go_ft: @onward_ft + feet_before }
 }
 
+// The same road, measured from `feet` farther back.
+pub fn Track.moved_back(self, feet: Size) -> Track {
+  ruler = Ruler { ..@ruler, end: @ruler.station(feet) }
+  Track { road: @road, ruler, onward_ft: @onward_ft + feet }
+}
+
 // The signs that an approach relies on, and the row of the tables that they're held to.
 pub data Signing { track: Track, row: Row, placed: List<Placed> }
 
@@ -45,8 +51,9 @@ pub data Leg {
   track: Track,
   end: End,
   view: View,
-  stopped_ft: Int,  // a vehicle may be stopped anywhere up to here
-  length_ft: Int,   // the profile has to reach this far
+  shortfall_ft: Size,  // the survey stops this far short of the end, and the view starts there
+  stopped_ft: Int,     // a vehicle may be stopped anywhere up to here
+  length_ft: Int,      // the profile has to reach this far
 } where 0 <= stopped_ft <= length_ft
 
 // What drivers come to at the end of a leg. `open_lane` is the work zone, with nobody to stop them.
@@ -70,6 +77,7 @@ pub spec fn is_clear(leg: Leg, heights: Heights) -> Bool {
   opaque
 
   leg.end != :open_lane
+    and leg.shortfall_ft == 0
     and leg.view.ground.size > leg.length_ft
     and (if leg.end == :flagger { sight.is_visible(leg.view, heights.flagger_ft, 0) })
     and every target in 0..=leg.stopped_ft {
@@ -206,7 +214,8 @@ fn Scene.side_road_outside(self, road: SideRoad, heading: Heading) -> Approach {
     and side.row == row
     and side.ruler == track.ruler
     and own_signing.placed == side.counted(road.signs)
-  proof joining_keeps_the_view(@site, @agency, heading, through.legs[0], junction_ft)
+  spec whole = through.legs[0]
+  proof joining_keeps_the_view(@site, @agency, heading, whole, junction_ft)
 
   var approach = Approach {
     name: road.name,
@@ -217,6 +226,13 @@ fn Scene.side_road_outside(self, road: SideRoad, heading: Heading) -> Approach {
     legs: through.legs.map(leg => leg.joined_at(junction_ft)),
     queue_end: through.queue_end,
   }
+
+  // For the proof: their leg of the main road is its own, cut short at the junction.
+  prove approach.legs.size == 1 and approach.legs[0] == whole.joined_at(junction_ft)
+  prove safety.main_drive(@site, @agency, heading) is some(main)
+    and junction_ft == (road.junction - main.ruler.end).abs()
+    and is_clear(approach.legs[0], @agency.heights)
+      == main.is_clear(min(whole.length_ft, junction_ft), whole.stopped_ft, true)
 
   misses_a_sign = through.signing.placed.any(sign => not passed.any(seen => seen.rank == sign.rank))
   is_blocked = not (through.queue_end is some(end) and end.to_go_ft < junction_ft)
@@ -251,9 +267,15 @@ fn Scene.leg(self, track: Track, end: End, points: Profile, row: Row, queue_ft: 
 
   stopped_ft = queue_ft else 0
   length_ft = stopped_ft + row.sight_ft
-  ground = profile.ground(points, track.ruler, length_ft)
+  shortfall_ft = profile.shortfall_ft(points, track.ruler)
+  ground: List<Level> = if shortfall_ft <= length_ft {
+    profile.ground(points, track.moved_back(shortfall_ft).ruler, length_ft - shortfall_ft)
+  } else {
+    []
+  }
+
   view = View { ground, eye_height: @agency.heights.eye_ft, sight_ft: row.sight_ft }
-  Leg { track, end, view, stopped_ft, length_ft }
+  Leg { track, end, view, shortfall_ft, stopped_ft, length_ft }
 }
 
 // The part of this leg that's driven by someone who joins it `feet` before its end.
@@ -261,7 +283,8 @@ fn Leg.joined_at(self, feet: Size) -> Leg {
   Leg {
     track: @track,
     end: @end,
-    view: View { ..@view, ground: @view.ground.first_items(feet + 1) },
+    view: View { ..@view, ground: @view.ground.first_items(max(feet + 1 - @shortfall_ft, 0)) },
+    shortfall_ft: @shortfall_ft,
     stopped_ft: min(@stopped_ft, feet),
     length_ft: min(@length_ft, feet),
   }

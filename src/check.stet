@@ -106,8 +106,10 @@ fn leg_problems(leg: Leg, heights: Heights) -> List<Problem> {
 
   var found = List<Problem>()
   match leg.end {
-    :flagger => for spot in leg.view.blind_spots(heights.flagger_ft, 0) {
-      found.push(:hidden_flagger(leg.track, spot.worst))
+    :flagger => if leg.shortfall_ft == 0 {
+      for spot in leg.view.blind_spots(heights.flagger_ft, 0) {
+        found.push(:hidden_flagger(leg.track, spot.worst))
+      }
     }
     :open_lane => found.push(:no_flagger)
     :junction => {}
@@ -115,13 +117,24 @@ fn leg_problems(leg: Leg, heights: Heights) -> List<Problem> {
 
   // A queue grows through every length on the way to its longest, and a short one may be the one
   // that's hidden.
-  for spot in leg.view.blind_spots(heights.vehicle_ft, leg.stopped_ft) {
-    found.push(:hidden_queue(leg.track, spot))
+  for spot in leg.view.blind_spots(heights.vehicle_ft, leg.stopped_ft - leg.shortfall_ft) {
+    found.push(:hidden_queue(leg.track.moved_back(leg.shortfall_ft), spot))
   }
 
-  surveyed = leg.view.ground.size
-  if surveyed <= leg.length_ft {
-    found.push(:unsurveyed(leg.track.spot(surveyed), leg.track.spot(leg.length_ft)))
+  found + survey_problems(leg)
+}
+
+// The survey may fall short at either end of the leg.
+fn survey_problems(leg: Leg) -> List<Problem> {
+  var found = List<Problem>()
+  if leg.shortfall_ft > 0 {
+    last_ft = min(leg.shortfall_ft - 1, leg.length_ft)
+    found.push(:unsurveyed(leg.track.spot(0), leg.track.spot(last_ft)))
+  }
+
+  beyond_ft = leg.shortfall_ft + leg.view.ground.size
+  if beyond_ft <= leg.length_ft {
+    found.push(:unsurveyed(leg.track.spot(beyond_ft), leg.track.spot(leg.length_ft)))
   }
 
   found

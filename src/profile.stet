@@ -76,6 +76,15 @@ fn level_at(profile: Profile, station: Int) -> Level? {
   from_elevation.units + (rise * (station - from)).floor_div(to - from)
 }
 
+// How many feet before the ruler's end the survey stops, or 0 if it reaches that far.
+pub fn shortfall_ft(profile: Profile, ruler: Ruler) -> Size {
+  claim every foot in 0..result { not is_surveyed(profile, station_before(ruler, foot)) }
+  claim if result > 0 { is_surveyed(profile, station_before(ruler, result)) }
+
+  (first, last) = (profile[0].0, profile[profile.size - 1].0)
+  max(min(ruler.feet_before(first), ruler.feet_before(last)), 0)
+}
+
 // Returns the pavement's level at each whole foot, from the ruler's end back to `feet` before it.
 // The list stops short where the survey does.
 pub fn ground(profile: Profile, ruler: Ruler, feet: Size) -> List<Level> {

@@ -1,8 +1,12 @@
 // Shows that the sight lines over a leg's list of levels are those over the supplied profile.
 part of approaches
 
-// The leg has this drive's eye height, sight distance and ground, as far as the survey goes.
+// The leg has this drive's eye height, sight distance and ground, as far as the survey goes. If
+// that misses the end of the leg, the leg isn't clear whatever its ground is.
 spec fn traces(leg: Leg, drive: Drive) -> Bool {
+  opaque
+
+  if leg.shortfall_ft > 0 { return not drive.is_surveyed(0) }
   ground = leg.view.ground
   leg.view.eye_height == drive.heights.eye_ft
     and leg.view.sight_ft == drive.row.sight_ft
@@ -14,7 +18,8 @@ spec fn traces(leg: Leg, drive: Drive) -> Bool {
 }
 
 proof fn same_view(leg: Leg, drive: Drive, height: Height, target: Int) {
-  require traces(leg, drive), leg.view.ground.size > leg.length_ft, 0 <= target <= leg.length_ft
+  require traces(leg, drive), leg.shortfall_ft == 0, leg.view.ground.size > leg.length_ft
+  require 0 <= target <= leg.length_ft
 
   claim sight.is_visible(leg.view, height, target)
     == drive.keeps_in_view(height, target, leg.length_ft)
@@ -28,7 +33,7 @@ proof fn same_sight_lines(leg: Leg, drive: Drive) {
       and drive.is_clear(leg.length_ft, leg.stopped_ft, leg.end == :flagger))
 
   // With too short a survey, neither is clear. Otherwise they agree on each target.
-  if leg.view.ground.size > leg.length_ft {
+  if leg.shortfall_ft == 0 and leg.view.ground.size > leg.length_ft {
     same_view(leg, drive, drive.heights.flagger_ft, 0)
 
     // The flagger is one target, and each foot of the queue is another.
