@@ -2,7 +2,7 @@
 // plain stations. They hold of every layout that passes, since check.run passes just the safe ones.
 import unicode
 import ./layout { Layout, SideRoad, Sign }
-import ./profile { Heading }
+import ./profile { Heading, Profile }
 import ./safety { Drive }
 import ./signs
 import ./tables { Row, Tables }
@@ -120,4 +120,119 @@ pub proof fn nobody_sees_through_a_hill(
   require drive.level(hill) >= drive.level(driver) + drive.heights.eye_ft.units
 
   claim not drive.sees(height, target, driver)
+}
+
+// No ground between these two stations is as high as both the driver's eye and the target's top.
+spec fn no_hill_between(
+  points: Profile,
+  driver: Int,
+  eye: Height,
+  target: Int,
+  top: Height,
+) -> Bool {
+  opaque
+
+  every hill in min(driver, target) + 1..max(driver, target) {
+    profile.surveyed_level(points, hill) < max(
+      profile.surveyed_level(points, driver) + eye.units,
+      profile.surveyed_level(points, target) + top.units,
+    )
+  }
+}
+
+proof fn what_is_seen_is_behind_no_hill(drive: Drive, height: Height, target: Int, driver: Int) {
+  require target < driver, drive.sees(height, target, driver)
+
+  spec from = profile.station_before(drive.ruler, driver)
+  spec to = profile.station_before(drive.ruler, target)
+  claim no_hill_between(drive.profile, from, drive.heights.eye_ft, to, height)
+
+  prove every hill in min(from, to) + 1..max(from, to) {
+    profile.surveyed_level(drive.profile, hill)
+      < max(drive.level(driver) + drive.heights.eye_ft.units, drive.level(target) + height.units)
+  } by {
+    spec feet = if drive.ruler.heading == :up {
+      drive.ruler.end - hill
+    } else {
+      hill - drive.ruler.end
+    }
+
+    prove target < feet < driver
+      and drive.level(feet) == profile.surveyed_level(drive.profile, hill)
+  }
+}
+
+// On the main road, no hill stands between a driver who needs to stop and the flagger, or a vehicle
+// anywhere in the queue.
+pub proof fn no_hill_hides_a_main_road_stop(
+  site: Layout,
+  agency: Tables,
+  cycle: Int,
+  heading: Heading,
+  stopped: Int,
+  driver: Int,
+) {
+  spec way = safety.direction(site, heading)
+  spec queue = safety.queue_ft(safety.stopped_vph(site, heading), cycle, agency.queues)
+
+  require safety.layout_is_safe(site, agency, cycle)
+  require safety.row_for(agency.main_road, way.mph) is some(row) and match heading {
+    :up => way.flagger - queue <= stopped <= way.flagger
+      and stopped - row.sight_ft <= driver < stopped
+    :down =>
+      way.flagger <= stopped <= way.flagger + queue and stopped < driver <= stopped + row.sight_ft
+  }
+
+  spec heights = agency.heights
+  claim no_hill_between(site.profile, driver, heights.eye_ft, stopped, heights.vehicle_ft)
+  claim if stopped == way.flagger {
+    no_hill_between(site.profile, driver, heights.eye_ft, stopped, heights.flagger_ft)
+  }
+
+  if safety.main_drive(site, agency, heading) is some(drive) {
+    (target_ft, driver_ft) = ((stopped - way.flagger).abs(), (driver - way.flagger).abs())
+    prove drive.is_safe(way.signs, queue, true)
+    prove drive.keeps_in_view(heights.vehicle_ft, target_ft, queue + drive.row.sight_ft)
+    what_is_seen_is_behind_no_hill(drive, heights.vehicle_ft, target_ft, driver_ft)
+    if target_ft == 0 {
+      what_is_seen_is_behind_no_hill(drive, heights.flagger_ft, 0, driver_ft)
+    }
+  }
+}
+
+// The same goes for a side road inside the work zone.
+pub proof fn no_hill_hides_a_side_road_stop(
+  site: Layout,
+  agency: Tables,
+  cycle: Int,
+  road: SideRoad,
+  stopped: Int,
+  driver: Int,
+) {
+  spec flagger = road.flagger else 0
+  spec queue = safety.queue_ft(road.vph, cycle, agency.queues)
+
+  require safety.layout_is_safe(site, agency, cycle), site.side_roads.has(road)
+  require site.up.flagger <= road.junction <= site.down.flagger
+  require flagger <= stopped <= flagger + queue
+  require safety.row_for(agency.side_road_inside, road.mph) is some(row)
+    and stopped < driver <= stopped + row.sight_ft
+
+  spec heights = agency.heights
+  claim no_hill_between(road.profile, driver, heights.eye_ft, stopped, heights.vehicle_ft)
+  claim if stopped == flagger {
+    no_hill_between(road.profile, driver, heights.eye_ft, stopped, heights.flagger_ft)
+  }
+
+  prove safety.side_road_is_safe(site, agency, road, cycle)
+
+  if safety.side_drive(site, agency, road) is some(drive) {
+    (target_ft, driver_ft) = (stopped - flagger, driver - flagger)
+    prove drive.is_safe(road.signs, queue, true)
+    prove drive.keeps_in_view(heights.vehicle_ft, target_ft, queue + drive.row.sight_ft)
+    what_is_seen_is_behind_no_hill(drive, heights.vehicle_ft, target_ft, driver_ft)
+    if target_ft == 0 {
+      what_is_seen_is_behind_no_hill(drive, heights.flagger_ft, 0, driver_ft)
+    }
+  }
 }
