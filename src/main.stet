@@ -60,8 +60,9 @@ fn stop(exit: Exit, message: Str) -> u8 {
 }
 
 fn main() -> u8 {
-  // A layout that was looked at only gets 0 by passing. (`--help` looks at none.)
+  // A layout that was looked at only gets 0 by passing. The one other way to get 0 is `--help`.
   claim if result == 0 and run called { run(_) returned :passed }
+  claim if result == 0 and run never called { cli.report(_) returned 0 }
 
   options = cli.read<Options>("flagger") catch e { return cli.report(e) }
   exit = run(options) catch failure {
