@@ -53,7 +53,7 @@ If there's none within `longest_cycle_seconds`, every approach fails. Otherwise 
 
 ## What's proved, and what's only tested
 src/safety.stet says what a safe layout is, in terms of the two input files and without calling the program's code. For every layout and set of tables, once they've been read, these are proved:
-- **The verdicts.** Each direction and each side road gets its own, and the layout passes exactly when all of them do. An approach passes exactly when:
+- **The verdicts.** Each direction and each side road gets its own, under its own name, and the layout passes exactly when all of them do. An approach passes exactly when:
   - it has all its signs, in order and spaced as the row for its kind of road and its own speed says
   - one of them is far enough before its queue
   - its profile is long enough, and hides neither the flagger nor any foot of the queue, at the tables' heights and sight distance
@@ -64,7 +64,7 @@ src/safety.stet says what a safe layout is, in terms of the two input files and 
 - **The tables.** A layout goes unchecked exactly when one of its approach speeds has no row in the right table.
 - **The ground.** Each height is on the straight grade between two surveyed points, rounded down to 0.001 ft.
 - **The harms,** in src/harms.stet. In a layout that passes, neither the warning signs nor the survey run out before the back of a main road's queue, and nobody gets from a side road to the work without passing a warning sign. Only a sign that the tables name counts as one. On the main road and on side roads inside the zone, no hill as high as both ends of the sight line stands between a driver who needs to stop and the flagger or any part of the queue.
-- **The exit code.** A check only exits with 0 if the layout that was read passes against the tables that were read.
+- **The exit code.** A check only exits with 0 if the layout that was read passes against the tables that were read. The report that's printed comes from that same check.
 
 The proofs cover the calls that return, and take the `unicode` library's word for whether two sign names match. They show that the program follows the method described here, and not that the method suits a real road (see the open questions in NOTES.md).
 

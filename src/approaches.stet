@@ -102,6 +102,8 @@ pub fn list(site: Layout, agency: Tables, cycle: CycleSeconds?) -> List<Approach
   claim succeeds == safety.has_every_row(site, agency)
   claim if succeeds {
     result.size == 2 + site.side_roads.size
+      and result[0].name == site.up.name
+      and result[1].name == site.down.name
       and every index, road in site.side_roads { stands_for(result[2 + index], road, site) }
   }
 

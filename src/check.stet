@@ -44,6 +44,15 @@ pub fn run(site: Layout, agency: Tables) -> Outcome {
       }
   }
 
+  // Each verdict goes under the name of the approach that earned it.
+  claim if succeeds {
+    result.checked[0].approach.name == site.up.name
+      and result.checked[1].approach.name == site.down.name
+      and every index, road in site.side_roads {
+        result.checked[2 + index].approach.name == road.name
+      }
+  }
+
   claim if succeeds {
     result.passes() == safety.layout_is_safe(site, agency, result.flow.cycle_seconds)
   }

@@ -36,12 +36,13 @@ fn load<T: Json + Owned>(file: cli.File) -> T {
 }
 
 fn run(options: Options) -> Exit {
-  // The verdict is the check's, on the layout and the tables that were read.
+  // The verdict and the report are the check's, on the layout and the tables that were read.
   claim if succeeds {
     any check.run(site, agency) returned outcome {
       (any load<Layout>(file) returned loaded { file == options.layout and loaded == site })
         and (any load<Tables>(file) returned loaded { file == options.tables and loaded == agency })
         and result == if outcome.passes() { :passed } else { :failed }
+        and io.printed() == report.text(site.name, outcome).bytes
     }
   }
 
