@@ -1,9 +1,11 @@
 # Notes
 
 ## Open questions about the spec
-- **Which sign must a queue stay inside?** We take the first warning that a driver passes, which has to be the table's `warning_ft` before the back of the queue. So a queue may cover the later signs and still pass.
-- **How are queues estimated?** The spec gives no method. We take steady arrivals over the shortest cycle that clears them, times the agency's allowance for bunching. An engineer should confirm that.
-- **Does every side road inside the work zone need a flagger?** We say yes, even a driveway, since its drivers can't tell which way the lane is running.
+- **Which sign must a queue stay inside?** We take the first warning that a driver passes, which has to be the table's `warning_ft` before the back of the queue. So a queue may cover the later signs and still pass. Unless the table gives the first sign a `max_ft`, a lone copy of it ten miles back is enough. The alternative is to keep the queue inside every sign.
+- **How are queues estimated?** The spec gives no method. We take steady arrivals over the shortest cycle that clears them, times the agency's allowance for bunching. An engineer should confirm that. Flaggers who take longer turns get longer queues: ridge-road.json's 775 ft would be 2,625 ft at the longest cycle allowed, which is the cautious alternative. Nor is any time charged for the drive from a side road's flagger to its junction, however far back the flagger stands.
+- **Does every side road inside the work zone need a flagger?** We say yes, even a driveway, since its drivers can't tell which way the lane is running. Each also gets a turn in every cycle, even at a count of zero, so with the example tables 18 driveways in an 800 ft zone leave no capacity at all.
+- **Should every side road outside the zone have a clear view of its junction?** We don't look at the profile of one that the main road's signs serve, since the work stops nobody on it. But one that has a sign of its own is traced, so where a crest hides the junction, taking that sign down turns a fail into a pass. The alternatives are to trace them all, or to ignore a sign that isn't needed.
+- **Can drivers see around a corner?** A queue may end a foot short of a junction and pass, if the side road's signs give enough warning and its drivers can see the junction. The alternative is to ask for a clear stretch after the turn, which the tables would have to give.
 
 ## Rules that must always hold
 1. If more traffic arrives than alternating traffic can clear, the layout never passes.
@@ -21,8 +23,9 @@
 - Ground is worked out at each whole foot, rounded down to 0.001 ft. A sight line that touches it is blocked, and the view has to be unbroken for the whole sight distance.
 - A profile that's too short fails its approach. The part that it covers is still traced, and the report asks for just the stations that are missing.
 - A queue holds at least one vehicle, even where the count is zero.
-- When the lane is overloaded, signs and the view of the head of each queue are still checked.
+- When the lane is overloaded, signs and the view of the head of each queue are still checked. The endless queue reaches every junction, so each side road needs its own signs.
+- If the time lost between turns is more than the longest cycle, the lane is overloaded even where every count is zero.
 - A junction at a flagger's station is inside the zone. A flagger on a side road outside the zone is refused as input.
 - All the traffic of a side road outside the zone is taken to turn toward the work, and lengthens that side's queue. Its sight lines along the main road are traced from the junction on, at the main road's sight distance, and never around the corner.
 - Such a road is judged by the main road's signs if its drivers pass a copy of each, the queue stops short of the junction, and it has no counted signs of its own. A sign right at the junction isn't passed.
-- Otherwise it needs the `side_road_outside` signs, and a clear view of a vehicle waiting at the junction. If the main road's queue reaches the junction, the side road gets a queue of its own, which its signs and sight lines have to cover.
+- Otherwise it needs the `side_road_outside` signs, and a clear view of a vehicle waiting at the junction. If the main road's queue reaches the junction, the side road gets a queue of its own, which its signs and sight lines have to cover. The report measures that queue from the main road's flagger.
