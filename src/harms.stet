@@ -4,7 +4,6 @@ import unicode
 import ./layout { Layout, SideRoad, Sign }
 import ./profile { Heading, Profile }
 import ./safety { Drive }
-import ./signs
 import ./tables { Row, Tables }
 import ./units { Height }
 
@@ -15,14 +14,6 @@ spec fn warns(sign: Sign, row: Row) -> Bool {
   row.signs.any(spacing => unicode.name_key(spacing.sign) == unicode.name_key(sign.sign))
 }
 
-proof fn counted_sign_warns(drive: Drive, sign: Sign) {
-  claim if signs.counts_as(sign, drive.ruler, drive.row.signs) is some(met) {
-    met.feet > 0
-      and warns(sign, drive.row)
-      and sign.at == profile.station_before(drive.ruler, met.feet)
-  }
-}
-
 // Every sign that's counted is a warning that was posted, at that many feet before the end of the
 // drive.
 proof fn counted_signs_are_posted(drive: Drive, posted: [Sign]) {
@@ -30,16 +21,6 @@ proof fn counted_signs_are_posted(drive: Drive, posted: [Sign]) {
     met.feet > 0 and any sign in posted {
       warns(sign, drive.row) and sign.at == profile.station_before(drive.ruler, met.feet)
     }
-  }
-
-  prove every sign in posted {
-    if signs.counts_as(sign, drive.ruler, drive.row.signs) is some(met) {
-      met.feet > 0
-        and warns(sign, drive.row)
-        and sign.at == profile.station_before(drive.ruler, met.feet)
-    }
-  } by {
-    counted_sign_warns(drive, sign)
   }
 }
 
@@ -191,7 +172,6 @@ pub proof fn no_hill_hides_a_main_road_stop(
 
   if safety.main_drive(site, agency, heading) is some(drive) {
     (target_ft, driver_ft) = ((stopped - way.flagger).abs(), (driver - way.flagger).abs())
-    prove drive.is_safe(way.signs, queue, true)
     prove drive.keeps_in_view(heights.vehicle_ft, target_ft, queue + drive.row.sight_ft)
     what_is_seen_is_behind_no_hill(drive, heights.vehicle_ft, target_ft, driver_ft)
     if target_ft == 0 {
@@ -229,7 +209,6 @@ pub proof fn no_hill_hides_a_side_road_stop(
   if safety.side_drive(site, agency, road) is some(drive) {
     (target_ft, driver_ft) = (stopped - flagger, driver - flagger)
     prove drive.is_safe(road.signs, queue, true)
-    prove drive.keeps_in_view(heights.vehicle_ft, target_ft, queue + drive.row.sight_ft)
     what_is_seen_is_behind_no_hill(drive, heights.vehicle_ft, target_ft, driver_ft)
     if target_ft == 0 {
       what_is_seen_is_behind_no_hill(drive, heights.flagger_ft, 0, driver_ft)
