@@ -1,6 +1,8 @@
 // These tests run the real main on a simulated machine.
 import server/scenarios { CommandResult, run_command, write_file }
-import ./samples { ridge_road_json, tables_json }
+import ./layout { Direction, SideRoad }
+import ./units { Station }
+import ./samples { flat_road, ridge_road_json, sample_tables, series_at, side_road, tables_json }
 
 const mended_json: Str = embed "../examples/ridge-road-mended.json"
 const ridge_road_report: Str = embed "../test/golden/ridge-road.txt"
@@ -38,5 +40,88 @@ test "input that can't be checked gets no verdict" with scenarios {
 
     write_file("odd", ridge_road_json.replace(`"mph": 25, "vph": 20`, `"mph": 30, "vph": 20`))
     expect run_command("odd -t tables") == refused("tables: side_road_inside has no row for 30 mph")
+  })
+}
+
+fn run_on(site: Layout, agency: Tables = sample_tables()) -> CommandResult {
+  write_file("layout", json.encode(site))
+  write_file("agency", json.encode(agency))
+  run_command("layout --tables agency")
+}
+
+fn failed(report: Str) -> CommandResult { CommandResult { exit_code: 1, stdout: "{report}\n" } }
+
+// A zone of 1,100 ft, which takes exactly 30 s to cross. It passes with no side roads.
+fn busy_road(take side_roads: List<SideRoad>) -> Layout {
+  Layout {
+    ..flat_road(),
+    up: Direction {
+      name: "Eastbound",
+      mph: 45,
+      vph: 400,
+      flagger: 3000,
+      signs: series_at(1500, 2100, 2600),
+    },
+    down: Direction {
+      name: "Westbound",
+      mph: 45,
+      vph: 300,
+      flagger: 4100,
+      signs: series_at(5600, 5000, 4500),
+    },
+    side_roads,
+  }
+}
+
+fn quiet_road(name: Str, junction: Station) -> SideRoad {
+  SideRoad { ..side_road(junction), name, vph: 10 }
+}
+
+test "a crest can't hide the junction of a road that the main road's signs serve" with scenarios {
+  var road = quiet_road("Hill Road", 6000)
+  road.profile = [(0, 100.0), (80, 108.0), (800, 108.0)]
+  with_tool(() => {
+    expect run_on(busy_road([road])) == failed("""
+      Flat Road
+      710 vehicles an hour arrive, and taking turns can clear 1310. A cycle takes 145 s.
+
+      Eastbound (main road, 45 mph): ok
+        The queue reaches back 625 ft, to station 2375.
+
+      Westbound (main road, 45 mph): ok
+        The queue reaches back 475 ft, to station 4575.
+
+      Hill Road (side road outside the zone, 25 mph): 1 problem
+        The queue reaches back 475 ft, to station 4575.
+        - Queue hidden at side station 0: the crest at side station 80 leaves 126 ft of clear view to a vehicle at side station 0. Drivers need 155 ft.
+
+      FAIL: problems on 1 of 3 approaches.
+      """)
+  })
+}
+
+test "such a road has to be surveyed for its own sight distance, to the foot" with scenarios {
+  short = SideRoad { ..quiet_road("Short Lane", 1000), profile: [(0, 100.0), (154, 100.0)] }
+  long = SideRoad { ..quiet_road("Long Lane", 6000), profile: [(0, 100.0), (155, 100.0)] }
+  with_tool(() => {
+    expect run_on(busy_road([short, long])) == failed("""
+      Flat Road
+      720 vehicles an hour arrive, and taking turns can clear 1310. A cycle takes 147 s.
+
+      Eastbound (main road, 45 mph): ok
+        The queue reaches back 650 ft, to station 2350.
+
+      Westbound (main road, 45 mph): ok
+        The queue reaches back 475 ft, to station 4575.
+
+      Short Lane (side road outside the zone, 25 mph): 1 problem
+        The queue reaches back 650 ft, to station 2350.
+        - Profile too short: sight lines need heights for side station 155.
+
+      Long Lane (side road outside the zone, 25 mph): ok
+        The queue reaches back 475 ft, to station 4575.
+
+      FAIL: problems on 1 of 4 approaches.
+      """)
   })
 }
