@@ -180,7 +180,12 @@ pub proof fn no_hill_hides_a_main_road_stop(
   }
 }
 
-// The same goes for a side road inside the work zone.
+// The survey covers these two stations and all that's between them.
+spec fn is_surveyed_between(points: Profile, low: Int, high: Int) -> Bool {
+  points[0].0 <= low and high <= points[points.size - 1].0
+}
+
+// The same goes for a side road inside the work zone, and none of that ground is unsurveyed.
 pub proof fn no_hill_hides_a_side_road_stop(
   site: Layout,
   agency: Tables,
@@ -199,6 +204,7 @@ pub proof fn no_hill_hides_a_side_road_stop(
     and stopped < driver <= stopped + row.sight_ft
 
   spec heights = agency.heights
+  claim is_surveyed_between(road.profile, stopped, driver)
   claim no_hill_between(road.profile, driver, heights.eye_ft, stopped, heights.vehicle_ft)
   claim if stopped == flagger {
     no_hill_between(road.profile, driver, heights.eye_ft, stopped, heights.flagger_ft)
@@ -209,9 +215,43 @@ pub proof fn no_hill_hides_a_side_road_stop(
   if safety.side_drive(site, agency, road) is some(drive) {
     (target_ft, driver_ft) = (stopped - flagger, driver - flagger)
     prove drive.is_safe(road.signs, queue, true)
+    prove drive.is_surveyed(target_ft) and drive.is_surveyed(driver_ft)
     what_is_seen_is_behind_no_hill(drive, heights.vehicle_ft, target_ft, driver_ft)
     if target_ft == 0 {
       what_is_seen_is_behind_no_hill(drive, heights.flagger_ft, 0, driver_ft)
     }
+  }
+}
+
+// Outside the zone, whatever signs a side road has, no hill or unsurveyed ground hides a vehicle
+// that waits at its junction, or in the queue that forms there once the main road's has reached it.
+pub proof fn no_hill_hides_a_junction(
+  site: Layout,
+  agency: Tables,
+  cycle: Int,
+  road: SideRoad,
+  heading: Heading,
+  stopped: Int,
+  driver: Int,
+) {
+  spec main_queue = safety.queue_ft(safety.stopped_vph(site, heading), cycle, agency.queues)
+  spec is_reached = (road.junction - safety.direction(site, heading).flagger).abs() <= main_queue
+  spec queue = if is_reached { safety.queue_ft(road.vph, cycle, agency.queues) } else { 0 }
+
+  require safety.layout_is_safe(site, agency, cycle), site.side_roads.has(road)
+  require safety.feeds(site, road, heading), 0 <= stopped <= queue
+  require safety.row_for(agency.side_road_outside, road.mph) is some(row)
+    and stopped < driver <= stopped + row.sight_ft
+
+  spec heights = agency.heights
+  claim is_surveyed_between(road.profile, stopped, driver)
+  claim no_hill_between(road.profile, driver, heights.eye_ft, stopped, heights.vehicle_ft)
+
+  prove safety.side_road_is_safe(site, agency, road, cycle)
+
+  if safety.side_drive(site, agency, road) is some(drive) {
+    prove drive.is_clear(queue + drive.row.sight_ft, queue, false)
+    prove drive.is_surveyed(stopped) and drive.is_surveyed(driver)
+    what_is_seen_is_behind_no_hill(drive, heights.vehicle_ft, stopped, driver)
   }
 }
