@@ -4,7 +4,6 @@
 - **Which sign must a queue stay inside?** We take the first warning that a driver passes, which has to be the table's `warning_ft` before the back of the queue. So a queue may cover the later signs and still pass. Unless the table gives the first sign a `max_ft`, a lone copy of it ten miles back is enough. The alternative is to keep the queue inside every sign.
 - **How are queues estimated?** The spec gives no method. We take steady arrivals over the shortest cycle that clears them, times the agency's allowance for bunching. An engineer should confirm that. Flaggers who take longer turns get longer queues: ridge-road.json's 775 ft would be 2,625 ft at the longest cycle allowed, which is the cautious alternative. Nor is any time charged for the drive from a side road's flagger to its junction, however far back the flagger stands.
 - **Does every side road inside the work zone need a flagger?** We say yes, even a driveway, since its drivers can't tell which way the lane is running. Each also gets a turn in every cycle, even at a count of zero, so with the example tables 18 driveways in an 800 ft zone leave no capacity at all.
-- **Should every side road outside the zone have a clear view of its junction?** We don't look at the profile of one that the main road's signs serve, since the work stops nobody on it. But one that has a sign of its own is traced, so where a crest hides the junction, taking that sign down turns a fail into a pass. The alternatives are to trace them all, or to ignore a sign that isn't needed.
 - **Can drivers see around a corner?** A queue may end a foot short of a junction and pass, if the side road's signs give enough warning and its drivers can see the junction. The alternative is to ask for a clear stretch after the turn, which the tables would have to give.
 
 ## Rules that must always hold
@@ -14,6 +13,7 @@
 4. Distances come from the supplied tables alone. A speed that they don't list is never guessed at.
 5. No queue ends beyond the signs, or so near the first one that drivers have too little warning.
 6. No hill hides the flagger, or the back of the queue at any length that it grows through, from a driver who needs to stop. Road that wasn't surveyed is never taken to be clear.
+7. In a layout that passes, no hill or unsurveyed ground hides a side road's queue from its drivers. Outside the zone the same goes for a vehicle waiting at its junction, at the side road's own sight distance, whichever signs serve it.
 
 ## Other rules
 - A speed with no row of its own in the right table stops the check, with exit code 2. So does a field that isn't known.
@@ -28,4 +28,4 @@
 - A junction at a flagger's station is inside the zone. A flagger on a side road outside the zone is refused as input.
 - All the traffic of a side road outside the zone is taken to turn toward the work, and lengthens that side's queue. Its sight lines along the main road are traced from the junction on, at the main road's sight distance, and never around the corner.
 - Such a road is judged by the main road's signs if its drivers pass a copy of each, the queue stops short of the junction, and it has no counted signs of its own. A sign right at the junction isn't passed.
-- Otherwise it needs the `side_road_outside` signs, and a clear view of a vehicle waiting at the junction. If the main road's queue reaches the junction, the side road gets a queue of its own, which its signs and sight lines have to cover. The report measures that queue from the main road's flagger.
+- Otherwise it needs the `side_road_outside` signs. If the main road's queue reaches the junction, the side road gets a queue of its own, which its signs and sight lines have to cover. The report measures that queue from the main road's flagger.

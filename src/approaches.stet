@@ -238,17 +238,18 @@ fn Scene.side_road_outside(self, road: SideRoad, heading: Heading) -> Approach {
 
   misses_a_sign = through.signing.placed.any(sign => not passed.any(seen => seen.rank == sign.rank))
   is_blocked = not (through.queue_end is some(end) and end.to_go_ft < junction_ft)
-  if not misses_a_sign and not is_blocked and own_signing.placed.is_empty() { return approach }
+  if misses_a_sign or is_blocked or not own_signing.placed.is_empty() {
+    approach.signing = own_signing
+  }
 
   // While the main road's queue stands across the junction, another one forms on the side road.
   queue_ft = if is_blocked { @queue_ft(road.vph) } else { none }
   if is_blocked { approach.queue_end = queue_ft.map(feet => track.spot(feet)) }
-  approach.signing = own_signing
   approach.legs.insert(0, @leg(track, :junction, road.profile, row, queue_ft))
 
   // For the proof: the side road's leg and the main road's are all that there is to drive.
   prove is_safe(approach, @agency.heights)
-    == (signs.follow_series(approach.signing.placed, row.signs)
+    == (signs.follow_series(approach.signing.placed, approach.signing.row.signs)
       and is_warned_in_time(approach)
       and is_clear(approach.legs[0], @agency.heights)
       and is_clear(approach.legs[1], @agency.heights))

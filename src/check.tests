@@ -140,6 +140,19 @@ test "a crest on a side road can hide its junction" {
     is [:hidden_queue(Track { road: :side, .. }, BlindSpot { last: 0, .. })]
 }
 
+test "a junction is traced first, whether the side road's signs or the main road's serve it" {
+  var site = flat_road(), road = side_road(100)
+  site.profile = [(0, 110.0), (2850, 110.0), (3000, 100.0), (7000, 100.0)]
+  road.profile = [(0, 100.0), (60, 108.0), (154, 108.0)]
+  if each(true, false) { road.signs = posted([(300, "ROAD WORK AHEAD")]) }
+  expect side_problems(road, site) is [
+    :hidden_queue(Track { road: :side, .. }, BlindSpot { last: 0, .. }),
+    :unsurveyed(Spot { road: :side, station: 155, .. }, Spot { station: 155, .. }),
+    :hidden_flagger(Track { road: :main, .. }, _),
+    :hidden_queue(Track { road: :main, .. }, _),
+  ]
+}
+
 test "each direction is held to its own row when the other one is faster" {
   var site = flat_road()
   site.up.mph = 55

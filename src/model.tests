@@ -261,7 +261,9 @@ fn side_verdict(site: Layout, agency: Tables, road: SideRoad) -> Verdict {
   meets_all =
     Set.of(rest.signs_met().map(met => met.0)) == Set.of(whole.signs_met().map(met => met.0))
   if meets_all and not is_blocked and side.signs_met().is_empty() {
-    return Verdict { ..rest.verdict(queue_ft), uncounted: side.uncounted() }
+    var served = Verdict { ..rest.verdict(queue_ft), uncounted: side.uncounted() }
+    side.look(edit served, 0, false)
+    return served
   }
 
   var verdict = Verdict { queue_ft, uncounted: side.uncounted() }

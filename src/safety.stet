@@ -159,6 +159,7 @@ pub spec fn side_road_is_safe(site: Layout, agency: Tables, road: SideRoad, cycl
   queue = queue_ft(stopped_vph(site, heading), seconds, agency.queues)
   if not main.is_clear(min(queue + main.row.sight_ft, junction_ft), queue, true) { return false }
   if queue >= junction_ft { return side.is_safe(road.signs, own_queue, false) }
+  if not side.is_clear(side.row.sight_ft, 0, false) { return false }
 
   own_signs = side.counted(road.signs)
   main_signs = main.counted(direction(site, heading).signs)
@@ -167,7 +168,7 @@ pub spec fn side_road_is_safe(site: Layout, agency: Tables, road: SideRoad, cycl
     return main.is_warned(passed, queue)
   }
 
-  side.is_warned(own_signs, queue - junction_ft) and side.is_clear(side.row.sight_ft, 0, false)
+  side.is_warned(own_signs, queue - junction_ft)
 }
 
 pub spec fn layout_is_safe(site: Layout, agency: Tables, cycle: Int?) -> Bool {
