@@ -1,8 +1,10 @@
 // These tests run the real main on a simulated machine.
 import server/scenarios { CommandResult, run_command, write_file }
-import ./layout { Direction, SideRoad }
+import ./layout { Direction, Setback, SideRoad }
 import ./units { Station }
-import ./samples { flat_road, ridge_road_json, sample_tables, series_at, side_road, tables_json }
+import ./samples {
+  flat_road, posted, ridge_road_json, sample_tables, series_at, side_road, tables_json,
+}
 
 const mended_json: Str = embed "../examples/ridge-road-mended.json"
 const ridge_road_report: Str = embed "../test/golden/ridge-road.txt"
@@ -123,5 +125,57 @@ test "such a road has to be surveyed for its own sight distance, to the foot" wi
 
       FAIL: problems on 1 of 4 approaches.
       """)
+  })
+}
+
+// A side road inside the zone, with its flagger and its signs this far back.
+fn mill_lane(flagger: Setback) -> SideRoad {
+  signs = posted([(flagger + 300, "ROAD WORK AHEAD"), (flagger + 150, "FLAGGER AHEAD")])
+  SideRoad { ..side_road(3500), name: "Mill Lane", vph: 20, flagger, signs }
+}
+
+test "the drive from a side road's flagger to its junction can overload the lane" with scenarios {
+  var agency = sample_tables()
+  agency.queues.longest_cycle_seconds = 240
+  with_tool(() => {
+    expect run_on(busy_road([mill_lane(441)]), agency) == failed("""
+      Flat Road
+      720 vehicles an hour arrive, and taking turns can clear 706. OVER CAPACITY.
+
+      Eastbound (main road, 45 mph): 1 problem
+        - Endless queue: it would outgrow any signs, since traffic can't be cleared.
+
+      Westbound (main road, 45 mph): 1 problem
+        - Endless queue: it would outgrow any signs, since traffic can't be cleared.
+
+      Mill Lane (side road inside the zone, 25 mph): 1 problem
+        - Endless queue: it would outgrow any signs, since traffic can't be cleared.
+
+      FAIL: problems on 3 of 3 approaches.
+      """)
+  })
+}
+
+// Rounded separately, 10 ft and 1,090 ft would take 31 s.
+test "that drive and the zone are rounded up once, together" with scenarios {
+  var site = busy_road([mill_lane(10)])
+  site.down.flagger = 4090
+  report = """
+    Flat Road
+    720 vehicles an hour arrive, and taking turns can clear 1215. A cycle takes 220 s.
+
+    Eastbound (main road, 45 mph): ok
+      The queue reaches back 925 ft, to station 2075.
+
+    Westbound (main road, 45 mph): ok
+      The queue reaches back 700 ft, to station 4790.
+
+    Mill Lane (side road inside the zone, 25 mph): ok
+      The queue reaches back 50 ft, to side station 60.
+
+    PASS: no problems on any of 3 approaches.
+    """
+  with_tool(() => {
+    expect run_on(site) == CommandResult { stdout: "{report}\n" }
   })
 }
