@@ -4,7 +4,7 @@ import unicode
 import ./layout { Layout, SideRoad, Sign }
 import ./profile { Heading, Profile }
 import ./safety { Drive }
-import ./tables { Row, Tables }
+import ./tables { QueueRules, Row, Tables }
 import ./units { Height }
 
 // The row asks for this sign, so it isn't an END ROAD WORK or a name that's misspelled.
@@ -254,4 +254,31 @@ pub proof fn no_hill_hides_a_junction(
     prove drive.is_surveyed(stopped) and drive.is_surveyed(driver)
     what_is_seen_is_behind_no_hill(drive, heights.vehicle_ft, stopped, driver)
   }
+}
+
+// From each flagger to the far end of the zone, for all of them together.
+spec fn driven_ft(site: Layout) -> Int {
+  zone_ft = site.down.flagger - site.up.flagger
+  2 * zone_ft + site.side_roads.sum(road => if safety.is_inside(site, road) {
+    (road.flagger else 0) + zone_ft
+  } else {
+    0
+  })
+}
+
+// The lane is never promised to more traffic than it has time for. A cycle is long enough for all
+// that arrives during it, for every changeover, and for the last driver whom each flagger lets go
+// to get out of the zone.
+pub proof fn no_drive_is_free(site: Layout, rules: QueueRules, cycle: Int) {
+  require safety.can_clear(site, rules, cycle)
+
+  spec turns = 2 + site.side_roads.count(road => safety.is_inside(site, road))
+  claim any driving_seconds: Int {
+    driving_seconds * site.zone_mph * 5280 >= driven_ft(site) * 3600
+      and safety.arriving_vph(site) * cycle
+        <= rules.lane_vph * (cycle - driving_seconds - turns * rules.changeover_seconds)
+  }
+
+  spec driving = safety.lost_seconds(site, rules) - turns * rules.changeover_seconds
+  prove driving * site.zone_mph * 5280 >= driven_ft(site) * 3600
 }
