@@ -2,7 +2,7 @@
 
 ## Open questions about the spec
 - **Which sign must a queue stay inside?** We take the first warning that a driver passes, which has to be the table's `warning_ft` before the back of the queue. So a queue may cover the later signs and still pass. Unless the table gives the first sign a `max_ft`, a lone copy of it ten miles back is enough. The alternative is to keep the queue inside every sign.
-- **How are queues estimated?** The spec gives no method. We take steady arrivals over the shortest cycle that clears them, times the agency's allowance for bunching. An engineer should confirm that. Flaggers who take longer turns get longer queues: ridge-road.json's 775 ft would be 2,625 ft at the longest cycle allowed, which is the cautious alternative. Nor is any time charged for the drive from a side road's flagger to its junction, however far back the flagger stands.
+- **How are queues estimated?** The spec gives no method. We take steady arrivals over the shortest cycle that clears them, times the agency's allowance for bunching. An engineer should confirm that. Flaggers who take longer turns get longer queues: ridge-road.json's 775 ft would be 2,625 ft at the longest cycle allowed, which is the cautious alternative.
 - **Does every side road inside the work zone need a flagger?** We say yes, even a driveway, since its drivers can't tell which way the lane is running. Each also gets a turn in every cycle, even at a count of zero, so with the example tables 18 driveways in an 800 ft zone leave no capacity at all.
 - **Can drivers see around a corner?** A queue may end a foot short of a junction and pass, if the side road's signs give enough warning and its drivers can see the junction. The alternative is to ask for a clear stretch after the turn, which the tables would have to give.
 

@@ -256,14 +256,19 @@ pub proof fn no_hill_hides_a_junction(
   }
 }
 
-// From each flagger to the far end of the zone, for all of them together.
-spec fn driven_ft(site: Layout) -> Int {
-  zone_ft = site.down.flagger - site.up.flagger
-  2 * zone_ft + site.side_roads.sum(road => if safety.is_inside(site, road) {
-    (road.flagger else 0) + zone_ft
-  } else {
-    0
-  })
+// From this side road's flagger to the far end of the zone, or 0 for a road that has no turn.
+spec fn driven_ft(site: Layout, road: SideRoad) -> Int {
+  if not safety.is_inside(site, road) { return 0 }
+  (road.flagger else 0) + site.down.flagger - site.up.flagger
+}
+
+proof fn setbacks_are_charged(site: Layout, rules: QueueRules, roads: [SideRoad]) {
+  spec turns = roads.count(road => safety.is_inside(site, road))
+  spec lost = roads.sum(road => safety.side_turn_seconds(site, rules, road))
+  claim (lost - turns * rules.changeover_seconds) * site.zone_mph * 5280
+    >= roads.sum(road => driven_ft(site, road)) * 3600
+
+  if roads.size > 0 { setbacks_are_charged(site, rules, roads[..roads.size - 1]) }
 }
 
 // The lane is never promised to more traffic than it has time for. A cycle is long enough for all
@@ -273,12 +278,13 @@ pub proof fn no_drive_is_free(site: Layout, rules: QueueRules, cycle: Int) {
   require safety.can_clear(site, rules, cycle)
 
   spec turns = 2 + site.side_roads.count(road => safety.is_inside(site, road))
-  claim any driving_seconds: Int {
-    driving_seconds * site.zone_mph * 5280 >= driven_ft(site) * 3600
-      and safety.arriving_vph(site) * cycle
-        <= rules.lane_vph * (cycle - driving_seconds - turns * rules.changeover_seconds)
-  }
+  spec flowing = (safety.arriving_vph(site) * cycle).ceil_div(rules.lane_vph)
+  spec feet =
+    2 * (site.down.flagger - site.up.flagger) + site.side_roads.sum(road => driven_ft(site, road))
+  claim (cycle - flowing - turns * rules.changeover_seconds) * site.zone_mph * 5280 >= feet * 3600
 
-  spec driving = safety.lost_seconds(site, rules) - turns * rules.changeover_seconds
-  prove driving * site.zone_mph * 5280 >= driven_ft(site) * 3600
+  spec lost = safety.lost_seconds(site, rules)
+  setbacks_are_charged(site, rules, site.side_roads)
+  prove (lost - turns * rules.changeover_seconds) * site.zone_mph * 5280 >= feet * 3600
+  prove cycle - flowing >= lost
 }

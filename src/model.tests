@@ -207,13 +207,21 @@ fn Drive.verdict(self, queue_ft: Int?, has_flagger: Bool = true) -> Verdict {
   verdict
 }
 
-// Counts up until the zone is crossed, the arrivals are cleared and the queue holds them all.
+// Counts up until each turn's drive is over, the arrivals are cleared and the queue holds them all.
 fn model_queue(site: Layout, rules: QueueRules, vph: Int) -> Int? {
-  var crossing = 0, cycle = 1, vehicles = 1
-  while crossing * site.zone_mph * 22 < (site.down.flagger - site.up.flagger) * 15 { crossing += 1 }
-  turns = 2 + site.side_roads.count(road => site.up.flagger <= road.junction <= site.down.flagger)
+  var lost = 0, cycle = 1, vehicles = 1
+  inside = site.side_roads.filter(road => site.up.flagger <= road.junction <= site.down.flagger)
+  for setback in inside.map(road => Int(road.flagger else 0)) + [0, 0] {
+    var drive = 0
+    while drive * site.zone_mph * 22 < (setback + site.down.flagger - site.up.flagger) * 15 {
+      drive += 1
+    }
+
+    lost += drive + rules.changeover_seconds
+  }
+
   total = site.up.vph + site.down.vph + site.side_roads.sum(road => road.vph)
-  while total * cycle > rules.lane_vph * (cycle - turns * (crossing + rules.changeover_seconds)) {
+  while total * cycle > rules.lane_vph * (cycle - lost) {
     cycle += 1
     if cycle > rules.longest_cycle_seconds { return none }
   }
@@ -378,7 +386,7 @@ fn random_side_road(edit rng: Rng, agency: Tables, zone_ft: Int) -> SideRoad {
   }
 
   if 0 <= junction <= zone_ft {
-    if rng.below(6) > 0 { road.flagger = rng.below(4) }
+    if rng.below(6) > 0 { road.flagger = rng.below([4, 25][rng.below(2)]) }
     row = row_for(agency.side_road_inside, road.mph)
     road.signs = random_signs(edit rng, row, road.flagger else 0, 1)
   } else if rng.below(3) > 0 {

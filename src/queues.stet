@@ -1,6 +1,6 @@
 // Estimates queues. In one cycle, each direction of the main road and each side road inside the
 // work zone gets a turn, and after each turn everyone waits for the lane to empty.
-import ./layout { Layout }
+import ./layout { Layout, Setback }
 import ./safety
 import ./tables { CycleSeconds, QueueRules }
 import ./units { Mph }
@@ -18,14 +18,23 @@ fn crossing_seconds(feet: Int, mph: Mph) -> Int {
   (feet * seconds_per_hour).ceil_div(mph * feet_per_mile)
 }
 
-// The part of each cycle in which nobody may enter the lane. A side road's turn is charged for the
-// whole zone too, since its drivers may leave by either end.
+// The time that's lost after a turn whose flagger stands `setback_ft` from the zone. A side road's
+// turn is charged for the whole zone too, since its drivers may leave by either end.
+fn turn_seconds(site: Layout, rules: QueueRules, setback_ft: Setback) -> Int {
+  claim result >= 1
+  claim result == safety.turn_seconds(site, rules, setback_ft)
+
+  crossing_seconds(setback_ft + site.zone_ft(), site.zone_mph) + rules.changeover_seconds
+}
+
+// The part of each cycle in which nobody may enter the lane.
 fn idle_seconds(site: Layout, rules: QueueRules) -> Int {
   claim result >= 2
   claim result == safety.lost_seconds(site, rules)
 
-  turns = 2 + site.side_roads.count(road => site.heading_from(road) is none)
-  turns * (crossing_seconds(site.zone_ft(), site.zone_mph) + rules.changeover_seconds)
+  2 * turn_seconds(site, rules, 0) + site.side_roads.sum(road => {
+    if site.heading_from(road) is none { turn_seconds(site, rules, road.flagger else 0) } else { 0 }
+  })
 }
 
 // All that arrives during a cycle gets through in the part of it that isn't idle.

@@ -18,6 +18,15 @@ test "one vehicle an hour over capacity is too many, even from a side road" {
   expect flow(site, sample_tables().queues).cycle_seconds is none
 }
 
+// 806 ft take 22 s, as the zone's 800 ft do. One foot more takes 23.
+test "a side road's turn loses the drive from its flagger, to the foot" {
+  var site = ridge_road()
+  site.side_roads[0].flagger = each(none, 0, 6)
+  expect idle_seconds(site, sample_tables().queues) == 90
+  site.side_roads[0].flagger = 7
+  expect idle_seconds(site, sample_tables().queues) == 91
+}
+
 test "a full lane leaves no time to change direction" {
   expect shortest_cycle(each(1500, 1501), 2, sample_tables().queues) is none
 }

@@ -32,11 +32,21 @@ pub spec fn arriving_vph(site: Layout) -> Int {
     + site.side_roads.sum(road => if is_inside(site, road) { road.vph } else { 0 })
 }
 
-// Each way in has a turn, and after it the others wait until the whole zone has been driven.
+// After a turn, the others wait until its flagger's setback and the whole zone have been driven.
+pub spec fn turn_seconds(site: Layout, rules: QueueRules, setback_ft: Int) -> Int {
+  feet = setback_ft + site.down.flagger - site.up.flagger
+  (feet * 3600).ceil_div(site.zone_mph * 5280) + rules.changeover_seconds
+}
+
+// Only a side road inside the zone has a turn.
+pub spec fn side_turn_seconds(site: Layout, rules: QueueRules, road: SideRoad) -> Int {
+  if is_inside(site, road) { turn_seconds(site, rules, road.flagger else 0) } else { 0 }
+}
+
+// Each direction has a turn too.
 pub spec fn lost_seconds(site: Layout, rules: QueueRules) -> Int {
-  turns = 2 + site.side_roads.count(road => is_inside(site, road))
-  crossing = ((site.down.flagger - site.up.flagger) * 3600).ceil_div(site.zone_mph * 5280)
-  turns * (crossing + rules.changeover_seconds)
+  2 * turn_seconds(site, rules, 0)
+    + site.side_roads.sum(road => side_turn_seconds(site, rules, road))
 }
 
 // The agency allows a cycle of this many seconds, and all that arrives during it gets through.

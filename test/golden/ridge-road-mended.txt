@@ -1,5 +1,5 @@
 Ridge Road culvert, mended
-730 vehicles an hour arrive, and taking turns can clear 1102. A cycle takes 310 s.
+730 vehicles an hour arrive, and taking turns can clear 1100. A cycle takes 312 s.
 
 Eastbound (main road, 45 mph): ok
   The queue reaches back 1375 ft, to station 775.
