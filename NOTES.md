@@ -14,6 +14,7 @@
 5. No queue ends beyond the signs, or so near the first one that drivers have too little warning.
 6. No hill hides the flagger, or the back of the queue at any length that it grows through, from a driver who needs to stop. Road that wasn't surveyed is never taken to be clear.
 7. In a layout that passes, no hill or unsurveyed ground hides a side road's queue from its drivers. Outside the zone the same goes for a vehicle waiting at its junction, at the side road's own sight distance, whichever signs serve it.
+8. Moving a side road's flagger back never shortens the cycle or raises the capacity.
 
 ## Other rules
 - A speed with no row of its own in the right table stops the check, with exit code 2. So does a field that isn't known.

@@ -1,6 +1,8 @@
 // Estimates queues. In one cycle, each direction of the main road and each side road inside the
 // work zone gets a turn, and after each turn everyone waits for the lane to empty.
-import ./layout { Layout, Setback }
+part proofs/turns
+
+import ./layout { Layout, Setback, SideRoad }
 import ./safety
 import ./tables { CycleSeconds, QueueRules }
 import ./units { Mph }
@@ -78,6 +80,31 @@ pub fn flow(site: Layout, rules: QueueRules) -> Flow {
     arriving_vph: site.total_vph(),
     capacity_vph: rules.lane_vph * flowing_seconds / rules.longest_cycle_seconds,
     cycle_seconds: shortest_cycle(site.total_vph(), idle, rules),
+  }
+}
+
+// Moving side roads' flaggers back never raises the capacity or shortens the cycle, and never finds
+// a cycle for a lane that had none. Their signs may move with them.
+pub proof fn a_setback_gains_nothing(near: Layout, far: Layout, rules: QueueRules) {
+  require far.up == near.up, far.down == near.down, far.zone_mph == near.zone_mph
+  require are_moved_back(near.side_roads, far.side_roads)
+
+  claim flow(far, rules).capacity_vph <= flow(near, rules).capacity_vph
+  claim if flow(far, rules).cycle_seconds is some(longer) {
+    flow(near, rules).cycle_seconds is some(shorter) and shorter <= longer
+  }
+
+  turns_only_lengthen(near, far, rules, near.side_roads, far.side_roads)
+  prove safety.arriving_vph(near) == safety.arriving_vph(far)
+  prove safety.lost_seconds(near, rules) <= safety.lost_seconds(far, rules)
+  prove if flow(far, rules).cycle_seconds is some(longer) { safety.can_clear(near, rules, longer) }
+}
+
+spec fn are_moved_back(near: [SideRoad], far: [SideRoad]) -> Bool {
+  near.size == far.size and every index, road in near {
+    far[index].junction == road.junction
+      and far[index].vph == road.vph
+      and (far[index].flagger else 0) >= (road.flagger else 0)
   }
 }
 
