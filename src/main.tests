@@ -179,3 +179,16 @@ test "that drive and the zone are rounded up once, together" with scenarios {
     expect run_on(site) == CommandResult { stdout: "{report}\n" }
   })
 }
+
+fn stray_flagger(road: Str) -> CommandResult {
+  refused("layout: only a side road inside the work zone can have a flagger, and {road} is outside")
+}
+
+test "a flagger outside the zone is refused by its road's name, with no line" with scenarios {
+  quarry = SideRoad { ..quiet_road("Quarry Road", 4100), flagger: 20 }
+  inside = json.encode(busy_road([mill_lane(20), quarry]))
+  with_tool(() => {
+    write_file("layout", inside.replace(`"junction":4100`, `"junction":4101`))
+    expect run_command("layout -t tables") == stray_flagger("Quarry Road")
+  })
+}
