@@ -192,3 +192,26 @@ test "a flagger outside the zone is refused by its road's name, with no line" wi
     expect run_command("layout -t tables") == stray_flagger("Quarry Road")
   })
 }
+
+// The main flaggers move past each junction, and past each other.
+test "a refusal of the whole layout says what to mend, and blames no line" with scenarios {
+  (up, down) = (each(3200, 3201, 3501, 3801), each(3800, 3799, 3499, 3199))
+  roads = [3500, 3800, 3200].map(junction => {
+    SideRoad { ..mill_lane(20), name: "Lane {junction}", junction }
+  })
+
+  moved = json.pretty(json.encode(busy_road([quiet_road("Unflagged", 100)] + roads)))
+    .replace(`"flagger": 3000`, "\"flagger\": {up}")
+    .replace(`"flagger": 4100`, "\"flagger\": {down}")
+  with_tool(() => {
+    write_file("layout", moved)
+    answer = run_command("layout -t tables")
+    if up >= down {
+      expect answer == refused("layout: up.flagger has to be at a lower station than down.flagger")
+    } else if roads.first_where(road => not (up <= road.junction <= down)) is some(first) {
+      expect answer == stray_flagger(first.name)
+    } else {
+      expect answer.stderr == "" and answer.stdout.starts_with("Flat Road\n")
+    }
+  })
+}
