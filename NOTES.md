@@ -26,7 +26,8 @@
 - A queue holds at least one vehicle, even where the count is zero.
 - When the lane is overloaded, signs and the view of the head of each queue are still checked. The endless queue reaches every junction, so each side road needs its own signs.
 - If the time lost between turns is more than the longest cycle, the lane is overloaded even where every count is zero.
-- A junction at a flagger's station is inside the zone. A flagger on a side road outside the zone is refused as input.
+- A junction at a flagger's station is inside the zone. A flagger on a side road outside the zone is refused as input, and the message names the first such road.
+- A refusal gives the line at fault, unless it's for a rule that spans a whole file or both files.
 - All the traffic of a side road outside the zone is taken to turn toward the work, and lengthens that side's queue. Its sight lines along the main road are traced from the junction on, at the main road's sight distance, and never around the corner.
 - Such a road is judged by the main road's signs if its drivers pass a copy of each, the queue stops short of the junction, and it has no counted signs of its own. A sign right at the junction isn't passed.
 - Otherwise it needs the `side_road_outside` signs. If the main road's queue reaches the junction, the side road gets a queue of its own, which its signs and sight lines have to cover. The report measures that queue from the main road's flagger.

@@ -99,6 +99,8 @@ spec fn stands_for(approach: Approach, road: SideRoad, site: Layout) -> Bool {
 }
 
 pub fn list(site: Layout, agency: Tables, cycle: CycleSeconds?) -> List<Approach> {
+  proved require safety.has_no_stray_flagger(site)
+
   claim succeeds == safety.has_every_row(site, agency)
   claim if succeeds {
     result.size == 2 + site.side_roads.size

@@ -23,8 +23,9 @@ pub data Outcome { flow: Flow, checked: List<Checked> }
 pub fn Outcome.passes(self) -> Bool { @checked.all(one => one.problems.is_empty()) }
 
 pub fn run(site: Layout, agency: Tables) -> Outcome {
-  // A speed that the tables don't list is never guessed at, and any other layout gets a verdict.
-  claim succeeds == safety.has_every_row(site, agency)
+  // A speed that the tables don't list is never guessed at, and a flagger outside the zone is never
+  // ignored. Any other layout gets a verdict.
+  claim succeeds == (safety.has_every_row(site, agency) and safety.has_no_stray_flagger(site))
 
   // Each direction and each side road is judged, and the layout passes only if all are safe.
   claim if succeeds {
@@ -78,6 +79,7 @@ pub fn run(site: Layout, agency: Tables) -> Outcome {
     }
   }
 
+  site.refuse_stray_flagger()
   flow = queues.flow(site, agency.queues)
   checked = approaches.list(site, agency, flow.cycle_seconds)
     .map(approach => Checked { approach, problems: problems(approach, agency.heights) })

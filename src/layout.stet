@@ -12,10 +12,7 @@ pub data Layout {
   up: Direction,
   down: Direction,
   side_roads: List<SideRoad> = [],
-}
-  where up.flagger < down.flagger, "up.flagger has to be at a lower station than down.flagger",
-    side_roads.all(road => road.flagger is none or up.flagger <= road.junction <= down.flagger),
-    "only a side road inside the work zone can have a flagger"
+} where up.flagger < down.flagger, "up.flagger has to be at a lower station than down.flagger"
 
 pub Layout is Json
 
@@ -57,6 +54,20 @@ pub fn Layout.heading_from(self, road: SideRoad) -> Heading? {
   if road.junction < @up.flagger { return :up }
   if road.junction > @down.flagger { return :down }
   none
+}
+
+// A side road that has a flagger, but joins outside the zone.
+pub data StrayFlagger { road: Name }
+
+// This isn't in Layout's `where`, whose message couldn't name the road.
+pub fn Layout.refuse_stray_flagger(self) {
+  claim succeeds == safety.has_no_stray_flagger(self)
+
+  for road in @side_roads {
+    if road.flagger is not none and @heading_from(road) is not none {
+      fail StrayFlagger { road: road.name }
+    }
+  }
 }
 
 // The traffic that one of the main road's flaggers stops. The counts don't say which way side

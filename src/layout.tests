@@ -27,8 +27,10 @@ test "the work zone includes both flaggers' stations" {
 
 test "a layout that makes no sense is refused" {
   expect refusal("3800", "3000") == "up.flagger has to be at a lower station than down.flagger"
-  expect refusal(`4300,`, `4300, "flagger": 20,`)
-    == "only a side road inside the work zone can have a flagger"
+  expect changed(`4300,`, `4300, "flagger": 20,`).refuse_stray_flagger() fails StrayFlagger {
+    road: "Quarry Road",
+  }
+
   expect refusal(`3500,`, `3500, "flagger": -1,`) == `"side_roads[0].flagger": must be at least 0`
   expect refusal("[2400,", each("[2300,", "[2299,"))
     == `"profile": needs at least two points, with rising stations`

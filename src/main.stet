@@ -4,9 +4,9 @@ import io
 import json { Json }
 import system
 import ./check
-import ./layout { Layout }
+import ./layout { Layout, StrayFlagger }
 import ./report
-import ./tables { Tables }
+import ./tables { NoRow, Tables }
 
 // Checks a flagged lane closure against hills, side roads and expected queues. Exits with 0 if the
 // layout passes, 1 if it fails, and 2 if it couldn't be checked.
@@ -29,6 +29,9 @@ data BadInput { message: Text }
 fn load<T: Json + Owned>(file: cli.File) -> T {
   source = io.read(file.path()) catch e { fail BadInput { message: "{e.unquoted()}" } }
   json.decode_strict<T>(source) catch e {
+    // A rule about the whole file isn't broken on any one line.
+    if e.path.is_empty() and e.has_own_message() { fail BadInput { message: "{file.text()}: {e}" } }
+
     // People type these files, so they need a line more than a byte offset.
     line = e.offset.map(offset => ":{1 + source[..offset].count(byte => byte == '\n')}") else ""
     fail BadInput { message: "{file.text()}{line}: {e}" }
@@ -48,8 +51,14 @@ fn run(options: Options) -> Exit {
 
   site = load<Layout>(options.layout)
   agency = load<Tables>(options.tables)
-  outcome = check.run(site, agency) catch e {
-    fail BadInput { message: "{options.tables.text()}: {e.kind.name} has no row for {e.mph} mph" }
+  outcome = check.run(site, agency) catch failure {
+    message = match failure {
+      StrayFlagger(e) => "{options.layout.text()}: only a side road inside the work zone can have "
+        + "a flagger, and {e.road} is outside"
+      NoRow(e) => "{options.tables.text()}: {e.kind.name} has no row for {e.mph} mph"
+    }
+
+    fail BadInput { message }
   }
 
   io.with_stdout(add => add(report.text(site.name, outcome)))

@@ -185,11 +185,9 @@ fn stray_flagger(road: Str) -> CommandResult {
 }
 
 test "a flagger outside the zone is refused by its road's name, with no line" with scenarios {
-  quarry = SideRoad { ..quiet_road("Quarry Road", 4100), flagger: 20 }
-  inside = json.encode(busy_road([mill_lane(20), quarry]))
+  quarry = SideRoad { ..quiet_road("Quarry Road", 4101), flagger: 20 }
   with_tool(() => {
-    write_file("layout", inside.replace(`"junction":4100`, `"junction":4101`))
-    expect run_command("layout -t tables") == stray_flagger("Quarry Road")
+    expect run_on(busy_road([mill_lane(20), quarry])) == stray_flagger("Quarry Road")
   })
 }
 

@@ -162,6 +162,8 @@ pub spec fn side_road_is_safe(site: Layout, agency: Tables, road: SideRoad, cycl
     return road.flagger is not none and side.is_safe(road.signs, own_queue, true)
   }
 
+  if road.flagger is not none { return false }
+
   // These drivers turn toward the work, and drive the last `junction_ft` of the main road.
   heading: Heading = if feeds(site, road, :up) { :up } else { :down }
   main = main_drive(site, agency, heading) else return false
@@ -185,6 +187,10 @@ pub spec fn layout_is_safe(site: Layout, agency: Tables, cycle: Int?) -> Bool {
   main_road_is_safe(site, agency, :up, cycle)
     and main_road_is_safe(site, agency, :down, cycle)
     and every road in site.side_roads { side_road_is_safe(site, agency, road, cycle) }
+}
+
+pub spec fn has_no_stray_flagger(site: Layout) -> Bool {
+  every road in site.side_roads { road.flagger is none or is_inside(site, road) }
 }
 
 // The right table has a row for the speed of each direction and each side road.
