@@ -1,25 +1,25 @@
 # Notes
 
 ## Open questions about the spec
-- **Which sign must a queue stay inside?** We take the first warning that a driver passes, which has to be the table's `warning_ft` before the back of the queue. So a queue may cover the later signs and still pass. Unless the table gives the first sign a `max_ft`, a lone copy of it ten miles back is enough. The alternative is to keep the queue inside every sign.
-- **How are queues estimated?** The spec gives no method. We take steady arrivals over the shortest cycle that clears them, times the agency's allowance for bunching. An engineer should confirm that. Flaggers who take longer turns get longer queues: ridge-road.json's 775 ft would be 2,625 ft at the longest cycle allowed, which is the cautious alternative.
-- **Does every side road inside the work zone need a flagger?** We say yes, even a driveway, since its drivers can't tell which way the lane is running. Each also gets a turn in every cycle, even at a count of zero, so with the example tables 18 driveways in an 800 ft zone leave no capacity at all.
-- **Can drivers see around a corner?** A queue may end a foot short of a junction and pass, if the side road's signs give enough warning and its drivers can see the junction. The alternative is to ask for a clear stretch after the turn, which the tables would have to give.
+- **Should a side road inside the zone have a clear view of its junction too?** The owner's rule is that nothing hides "a side road's junction or queue". We read that as the place where its drivers stop. Inside the zone that's the flagger and the queue, so the ground between the flagger and the junction is neither traced nor has to be surveyed. A crest there passes, however far back the flagger stands. The alternative is to trace that junction as we do outside the zone.
 
 ## Rules that must always hold
 1. If more traffic arrives than alternating traffic can clear, the layout never passes.
 2. Every approach is checked separately, side roads included, and one bad approach fails the layout.
 3. An approach passes only if its drivers meet every sign that the tables ask for, in order, and spaced to the foot as the tables say.
 4. Distances come from the supplied tables alone. A speed that they don't list is never guessed at.
-5. No queue ends beyond the signs, or so near the first one that drivers have too little warning.
+5. No queue ends beyond the sign that warns of it, or so near it that drivers have too little warning. That's the row's `warning_sign`, or else the first sign.
 6. No hill hides the flagger, or the back of the queue at any length that it grows through, from a driver who needs to stop. Road that wasn't surveyed is never taken to be clear.
 7. In a layout that passes, no hill or unsurveyed ground hides a side road's queue from its drivers. Outside the zone the same goes for a vehicle waiting at its junction, at the side road's own sight distance, whichever signs serve it.
 8. Moving a side road's flagger back never shortens the cycle or raises the capacity.
+9. Naming a `warning_sign` never turns a fail into a pass.
 
 ## Other rules
 - A speed with no row of its own in the right table stops the check, with exit code 2. So does a field that isn't known.
 - Signs match the tables by name, ignoring case and spaces at the ends. One that isn't in the row, or that stands at or past the flagger, is listed as not counted. It's no warning, and no fault either.
 - A sign may be repeated. Every copy has to be in order, and is spaced to the first copy of the next sign. Two different signs at one station are out of order.
+- A `warning_sign` is matched as sign names are, and the report spells it as the row's list does. One that isn't among its row's signs is refused with exit code 2, even in a row that no approach uses.
+- `warning_ft` is measured from the first counted copy that the approach's drivers pass. If they pass none, the report has the missing sign or the lack of warning, and no line about the queue's distance. An endless queue is still reported.
 - A distance equal to the table's passes.
 - Ground is worked out at each whole foot, rounded down to 0.001 ft. A sight line that touches it is blocked, and the view has to be unbroken for the whole sight distance.
 - A profile that's too short fails its approach. The part that it covers is still traced, and the report asks for just the stations that are missing.
@@ -29,5 +29,5 @@
 - A junction at a flagger's station is inside the zone. A flagger on a side road outside the zone is refused as input, and the message names the first such road.
 - A refusal gives the line at fault, unless it's for a rule that spans a whole file or both files.
 - All the traffic of a side road outside the zone is taken to turn toward the work, and lengthens that side's queue. Its sight lines along the main road are traced from the junction on, at the main road's sight distance, and never around the corner.
-- Such a road is judged by the main road's signs if its drivers pass a copy of each, the queue stops short of the junction, and it has no counted signs of its own. A sign right at the junction isn't passed.
+- Such a road is judged by the main road's signs if its drivers pass a copy of each, the queue stops short of the junction, and it has no counted signs of its own. A sign right at the junction isn't passed. It then follows the main road's row for its `warning_ft` and `warning_sign`.
 - Otherwise it needs the `side_road_outside` signs. If the main road's queue reaches the junction, the side road gets a queue of its own, which its signs and sight lines have to cover. The report measures that queue from the main road's flagger.

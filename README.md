@@ -51,6 +51,11 @@ In a cycle, each direction and each side road inside the zone gets one turn. Eac
 
 If there's none within `longest_cycle_seconds`, every approach fails. Otherwise a queue holds one cycle's arrivals times the surge, rounded up to whole vehicles.
 
+These limits are settled:
+- Queues come from the shortest cycle that clears the traffic, times the agency's surge. Flaggers who take longer turns get longer queues than the ones that were checked.
+- Every listed side road inside the zone, even a driveway with a count of zero, needs a flagger and takes a turn. So many driveways can leave no capacity.
+- Nothing is traced around a corner, so a queue may end just short of a junction and pass.
+
 ## What's proved, and what's only tested
 src/safety.stet says what a safe layout is, in terms of the two input files and without calling the program's code. For every layout and set of tables, once they've been read, these are proved:
 - **The verdicts.** Each direction and each side road gets its own, under its own name, and the layout passes exactly when all of them do. An approach passes exactly when:
@@ -66,7 +71,7 @@ src/safety.stet says what a safe layout is, in terms of the two input files and 
 - **The harms,** in src/harms.stet. In a layout that passes, neither the warning signs nor the survey run out before the back of a main road's queue, and nobody gets from a side road to the work without passing a warning sign. Only a sign that the tables name counts as one. On every road, no hill as high as both ends of the sight line stands between a driver who needs to stop and the flagger or any part of the queue on that road. Nor does one hide a vehicle waiting at a junction outside the zone. On a side road, all the ground under those sight lines was surveyed. The cycle has time for all its arrivals, every changeover and every drive from a flagger through the zone.
 - **The exit code.** A check only exits with 0 if the layout that was read passes against the tables that were read. The report that's printed comes from that same check.
 
-The proofs cover the calls that return, and take the `unicode` library's word for whether two sign names match. They show that the program follows the method described here, and not that the method suits a real road (see the open questions in NOTES.md).
+The proofs cover the calls that return, and take the `unicode` library's word for whether two sign names match. They show that the program follows the method described here, and not that the method suits a real road (see its limits under Queues, and the open question in NOTES.md).
 
 Only tested:
 - Which problems a failing approach lists. A separate, slow model checks them on random layouts, speeds and tables: each fault of the signs, each hidden station of a queue, each unsurveyed station, the queue's length and the signs that aren't counted. The crest that's blamed is tested on examples.
