@@ -41,7 +41,8 @@ The program has no distances of its own. **The numbers in examples/tables.json a
 | `queues` | What the lane carries while it flows (`lane_vph`), the `changeover_seconds` lost at each turn, the `longest_cycle_seconds` allowed, `feet_per_vehicle`, and `surge_percent`, where 150 plans for one and a half times the average queue. |
 | `main_road`, `side_road_inside`?, `side_road_outside`? | A row for each `mph` in use, on the main road and on side roads that join inside or outside the zone. |
 | a row's `sight_ft` | How far ahead a driver has to see the flagger or a stopped vehicle. |
-| a row's `warning_ft` | The least distance from the first sign to the back of the queue. |
+| a row's `warning_ft` | The least distance from the sign that warns of the queue to the back of it. |
+| a row's `warning_sign`? | Which of the row's signs that is. Without it the first sign counts, so a queue may cover all the others. |
 | a row's `signs` | Each `sign` in driving order, with the `min_ft` and `max_ft`? from it to the next, or from the last to the flagger or junction. |
 
 ## Queues
@@ -60,13 +61,13 @@ These limits are settled:
 src/safety.stet says what a safe layout is, in terms of the two input files and without calling the program's code. For every layout and set of tables, once they've been read, these are proved:
 - **The verdicts.** Each direction and each side road gets its own, under its own name, and the layout passes exactly when all of them do. An approach passes exactly when:
   - it has all its signs, in order and spaced as the row for its kind of road and its own speed says
-  - one of them is far enough before its queue
+  - a copy of the row's `warning_sign`, or of any of them if it names none, is far enough before its queue
   - its profile is long enough, and hides neither the flagger nor any foot of the queue, at the tables' heights and sight distance
   - it has a flagger, if it's a side road inside the zone.
 
   NOTES.md says which signs, queue and ground apply to a side road outside the zone. That choice is proved too.
 - **The traffic.** A layout never passes unless a cycle that the agency allows clears all of it, with every side road's count, and a turn for each one inside the zone. The cycle is the shortest that does, and the queues that are checked have exactly the length given under Queues. Moving a side road's flagger back never shortens the cycle or raises the capacity.
-- **The refusals.** A layout goes unchecked exactly when one of its approach speeds has no row in the right table, or a side road outside the zone has a flagger.
+- **The refusals.** A layout goes unchecked exactly when one of its approach speeds has no row in the right table, a side road outside the zone has a flagger, or any row's `warning_sign` isn't one of its signs.
 - **The ground.** Each height is on the straight grade between two surveyed points, rounded down to 0.001 ft.
 - **The harms,** in src/harms.stet. In a layout that passes, neither the warning signs nor the survey run out before the back of a main road's queue, and nobody gets from a side road to the work without passing a warning sign. Only a sign that the tables name counts as one. On every road, no hill as high as both ends of the sight line stands between a driver who needs to stop and the flagger or any part of the queue on that road. Nor does one hide a vehicle waiting at a junction outside the zone. On a side road, all the ground under those sight lines was surveyed. The cycle has time for all its arrivals, every changeover and every drive from a flagger through the zone.
 - **The exit code.** A check only exits with 0 if the layout that was read passes against the tables that were read. The report that's printed comes from that same check.

@@ -69,7 +69,8 @@ spec fn is_warned_in_time(approach: Approach) -> Bool {
   signing = approach.signing
   queue_end = approach.queue_end else return false
   any sign in signing.placed {
-    signing.track.onward_ft + sign.feet >= queue_end.to_go_ft + signing.row.warning_ft
+    safety.warns_of_queue(signing.row, sign.rank)
+      and signing.track.onward_ft + sign.feet >= queue_end.to_go_ft + signing.row.warning_ft
   }
 }
 
@@ -110,6 +111,9 @@ pub fn list(site: Layout, agency: Tables, cycle: CycleSeconds?) -> List<Approach
   }
 
   claim if succeeds { (result[0].queue_end is none) == (cycle is none) }
+  claim if succeeds and safety.lists_every_warning_sign(agency) {
+    every approach in result { safety.lists_its_warning_sign(approach.signing.row) }
+  }
 
   claim if succeeds {
     is_safe(result[0], agency.heights) == safety.main_road_is_safe(site, agency, :up, cycle)

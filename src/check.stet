@@ -4,14 +4,14 @@ import ./layout { Layout }
 import ./queues { Flow }
 import ./safety
 import ./sight { BlindSpot, Block }
-import ./signs
+import ./signs { Placed }
 import ./tables { Heights, Tables }
 
 pub type Problem =
   | no_warning
   | sign(signs.Fault)
   | endless_queue
-  | late_warning(first_sign: Spot, queue_end: Spot)
+  | late_warning(sign: Placed, queue_end: Spot)
   | no_flagger
   | hidden_flagger(Track, Block)
   | hidden_queue(Track, BlindSpot)
@@ -23,9 +23,12 @@ pub data Outcome { flow: Flow, checked: List<Checked> }
 pub fn Outcome.passes(self) -> Bool { @checked.all(one => one.problems.is_empty()) }
 
 pub fn run(site: Layout, agency: Tables) -> Outcome {
-  // A speed that the tables don't list is never guessed at, and a flagger outside the zone is never
-  // ignored. Any other layout gets a verdict.
-  claim succeeds == (safety.has_every_row(site, agency) and safety.has_no_stray_flagger(site))
+  // A speed that the tables don't list is never guessed at, and neither a flagger outside the zone
+  // nor an unknown warning sign is ignored. Any other layout gets a verdict.
+  claim succeeds
+    == (safety.has_every_row(site, agency)
+      and safety.has_no_stray_flagger(site)
+      and safety.lists_every_warning_sign(agency))
 
   // Each direction and each side road is judged, and the layout passes only if all are safe.
   claim if succeeds {
@@ -80,6 +83,7 @@ pub fn run(site: Layout, agency: Tables) -> Outcome {
   }
 
   site.refuse_stray_flagger()
+  agency.refuse_unknown_warning_sign()
   flow = queues.flow(site, agency.queues)
   checked = approaches.list(site, agency, flow.cycle_seconds)
     .map(approach => Checked { approach, problems: problems(approach, agency.heights) })
@@ -87,6 +91,8 @@ pub fn run(site: Layout, agency: Tables) -> Outcome {
 }
 
 fn problems(approach: Approach, heights: Heights) -> List<Problem> {
+  proved require safety.lists_its_warning_sign(approach.signing.row)
+
   claim result.is_empty() == is_safe(approach, heights)
 
   var found = sign_problems(approach)
@@ -105,11 +111,12 @@ fn queue_problem(approach: Approach) -> Problem? {
   signing = approach.signing
   queue_end = approach.queue_end else return :endless_queue
 
-  // An approach with no signs at all is already reported for that.
-  first = try signing.placed.max_by(sign => sign.feet)
-  first_sign = signing.track.spot(first.feet)
-  if first_sign.to_go_ft - queue_end.to_go_ft >= signing.row.warning_ft { return none }
-  :late_warning(first_sign, queue_end)
+  // An approach with no such sign is already reported for that.
+  warnings = signing.placed.filter(sign => signing.row.warns_of_queue(sign.rank))
+  first = try warnings.max_by(sign => sign.feet)
+  lead_ft = signing.track.spot(first.feet).to_go_ft - queue_end.to_go_ft
+  if lead_ft >= signing.row.warning_ft { return none }
+  :late_warning(first, queue_end)
 }
 
 fn leg_problems(leg: Leg, heights: Heights) -> List<Problem> {

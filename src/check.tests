@@ -35,7 +35,7 @@ test "the first sign has to lead the queue by the warning distance, to the foot"
   expect run(flat_road(), agency).passes()
   agency.main_road[0].warning_ft += 1
   expect run(flat_road(), agency).checked[west].problems
-    is [:late_warning(Spot { station: 4850, .. }, Spot { station: 4125, .. })]
+    is [:late_warning(Placed { rank: 0, feet: 1050 }, Spot { station: 4125, .. })]
 }
 
 test "no approach passes when the lane is overloaded" {
@@ -182,4 +182,37 @@ test "a rise that hides the queue from the tables' driver hides nothing from a t
   expect run(site, agency).checked[east].problems is [:hidden_queue(_, _)]
   agency.heights.eye_ft = 7.6
   expect run(site, agency).passes()
+}
+
+test "a named sign has to lead the queue by the warning distance, to the foot" {
+  var agency = sample_tables()
+  agency.main_road[0].warning_sign = "ONE LANE ROAD AHEAD"
+  agency.main_road[0].warning_ft = 700 - 325
+  expect run(flat_road(), agency).passes()
+  agency.main_road[0].warning_ft += 1
+  expect run(flat_road(), agency).checked[west].problems
+    is [:late_warning(Placed { rank: 1, feet: 700 }, Spot { station: 4125, .. })]
+}
+
+test "with no copy of the named sign, only an endless queue is reported" {
+  var site = flat_road(), agency = sample_tables()
+  agency.main_road[0].warning_sign = "FLAGGER AHEAD"
+  site.up.signs.truncate(2)
+  site.up.vph = 600  // The queue reaches back 950 ft, past all but the first sign.
+  expect run(site, agency).checked[east].problems == [:sign(:missing(2))]
+  site.up.vph = 1051
+  expect run(site, agency).checked[east].problems == [:sign(:missing(2)), :endless_queue]
+}
+
+test "a warning sign has to be in its own row, even one that no approach uses" {
+  var agency = sample_tables()
+  kind = each(tables.RoadKind.all)
+  edit row = match kind {
+    :main_road => agency.main_road[1]
+    :side_road_inside => agency.side_road_inside[0]
+    :side_road_outside => agency.side_road_outside[0]
+  }
+
+  row.warning_sign = if kind == :main_road { "ONE LANE" } else { "ONE LANE ROAD AHEAD" }
+  expect run(flat_road(), agency) fails tables.UnknownWarningSign { .. }
 }

@@ -6,7 +6,7 @@ import system
 import ./check
 import ./layout { Layout, StrayFlagger }
 import ./report
-import ./tables { NoRow, Tables }
+import ./tables { NoRow, Tables, UnknownWarningSign }
 
 // Checks a flagged lane closure against hills, side roads and expected queues. Exits with 0 if the
 // layout passes, 1 if it fails, and 2 if it couldn't be checked.
@@ -55,6 +55,8 @@ fn run(options: Options) -> Exit {
     message = match failure {
       StrayFlagger(e) => "{options.layout.text()}: only a side road inside the work zone can have "
         + "a flagger, and {e.road} is outside"
+      UnknownWarningSign(e) => "{options.tables.text()}: the {e.kind.name} row for {e.mph} mph has "
+        + "the warning_sign {e.name}, which isn't one of its signs"
       NoRow(e) => "{options.tables.text()}: {e.kind.name} has no row for {e.mph} mph"
     }
 

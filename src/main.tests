@@ -213,3 +213,67 @@ test "a refusal of the whole layout says what to mend, and blames no line" with 
     }
   })
 }
+
+test "the first copy of the named sign warns of the queue, for side traffic too" with scenarios {
+  var site = busy_road([quiet_road("Farm Road", 1000)]), agency = sample_tables()
+  site.up.signs = series_at(1500, 2016, 2600)
+  site.down.signs = series_at(5600, 4935, 4500) + posted([(4860, "ONE LANE ROAD AHEAD")])
+  agency.main_road[0].warning_sign = "one lane road ahead "
+  with_tool(() => {
+    expect run_on(site, agency) == failed("""
+      Flat Road
+      710 vehicles an hour arrive, and taking turns can clear 1310. A cycle takes 145 s.
+
+      Eastbound (main road, 45 mph): 1 problem
+        The queue reaches back 625 ft, to station 2375.
+        - Queue too near the signs: it ends 359 ft after ONE LANE ROAD AHEAD at station 2016. Drivers need 360 ft of warning.
+
+      Westbound (main road, 45 mph): ok
+        The queue reaches back 475 ft, to station 4575.
+
+      Farm Road (side road outside the zone, 25 mph): 1 problem
+        The queue reaches back 625 ft, to station 2375.
+        - Queue too near the signs: it ends 359 ft after ONE LANE ROAD AHEAD at station 2016. Drivers need 360 ft of warning.
+
+      FAIL: problems on 2 of 3 approaches.
+      """)
+  })
+}
+
+test "a named sign may be overrun, missing or on a side road" with scenarios {
+  var site = busy_road([mill_lane(0)]), agency = sample_tables()
+  site.down.signs = posted([(5100, "ROAD WORK AHEAD"), (4750, "ONE LANE ROAD AHEAD")])
+  agency.main_road[0].warning_sign = "FLAGGER AHEAD"
+  agency.side_road_inside[0].warning_sign = "FLAGGER AHEAD"
+  with_tool(() => {
+    expect run_on(site, agency) == failed("""
+      Flat Road
+      720 vehicles an hour arrive, and taking turns can clear 1215. A cycle takes 220 s.
+
+      Eastbound (main road, 45 mph): 1 problem
+        The queue reaches back 925 ft, to station 2075.
+        - Queue beyond the signs: it ends 525 ft before FLAGGER AHEAD at station 2600. Drivers need 360 ft of warning.
+
+      Westbound (main road, 45 mph): 1 problem
+        The queue reaches back 700 ft, to station 4800.
+        - Sign missing: FLAGGER AHEAD.
+
+      Mill Lane (side road inside the zone, 25 mph): 1 problem
+        The queue reaches back 50 ft, to side station 50.
+        - Queue too near the signs: it ends 100 ft after FLAGGER AHEAD at side station 150. Drivers need 155 ft of warning.
+
+      FAIL: problems on 3 of 3 approaches.
+      """)
+  })
+}
+
+test "an unknown warning sign is refused by name, even in an unused row" with scenarios {
+  var agency = sample_tables()
+  agency.side_road_inside[0].warning_sign = "BE PREPARED TO STOP"
+  with_tool(() => {
+    expect run_on(busy_road([]), agency) == refused(
+      "agency: the side_road_inside row for 25 mph has the warning_sign BE PREPARED TO STOP, "
+        + "which isn't one of its signs"
+    )
+  })
+}

@@ -31,7 +31,7 @@ data Verdict {
   has_bad_signs: Bool = false,
   sign_faults: Set<SignFault> = Set(),
   uncounted: List<Sign> = [],
-  late_first_sign: Place? = none,
+  late_sign: Place? = none,
   lacks_flagger: Bool = false,
   hides_flagger: Bool = false,
   hidden: Set<Place> = Set(),
@@ -60,7 +60,8 @@ fn verdict_of(checked: Checked) -> Verdict {
       :no_warning => verdict.sign_faults.add(:no_warning)
       :sign(fault) => verdict.sign_faults.add(fault_of(fault))
       :endless_queue => verdict.queue_ft = none
-      :late_warning(first_sign, _) => verdict.late_first_sign = place_of(first_sign)
+      :late_warning(sign, _) =>
+        verdict.late_sign = place_of(checked.approach.signing.track.spot(sign.feet))
       :no_flagger => verdict.lacks_flagger = true
       :hidden_flagger(_, _) => verdict.hides_flagger = true
       :hidden_queue(track, spot) => for feet in spot.first..=spot.last {
@@ -159,8 +160,13 @@ fn Drive.sign_faults(self) -> Set<SignFault> {
 
 fn Drive.read_signs(self, edit verdict: Verdict, onward_ft: Int) {
   met = @signs_met()
-  if met.first() is some((_, feet)) and verdict.queue_ft is some(queue_ft) {
-    if onward_ft + feet < queue_ft + @row.warning_ft { verdict.late_first_sign = @place(feet) }
+  warning = match @row.warning_sign {
+    some(name) => met.first_where(sign => @row.signs[sign.0].sign == name.trim().upper_ascii())
+    none => met.first()
+  }
+
+  if warning is some((_, feet)) and verdict.queue_ft is some(queue_ft) {
+    if onward_ft + feet < queue_ft + @row.warning_ft { verdict.late_sign = @place(feet) }
   }
 
   verdict.sign_faults = @sign_faults()
@@ -301,7 +307,14 @@ fn random_row(edit rng: Rng, mph: Mph) -> Row {
     Spacing { sign, min_ft, max_ft: if rng.below(3) > 0 { min_ft + rng.below(10) } else { none } }
   })
 
-  Row { mph, sight_ft: 1 + rng.below(12), warning_ft: 1 + rng.below(12), signs }
+  named = " {signs[rng.below(signs.size)].sign.lower_ascii()}"
+  Row {
+    mph,
+    sight_ft: 1 + rng.below(12),
+    warning_ft: 1 + rng.below(12),
+    signs,
+    warning_sign: if rng.below(2) == 0 { named } else { none },
+  }
 }
 
 fn random_rows(edit rng: Rng) -> List<Row> {
@@ -433,7 +446,7 @@ test "the random layouts include ones that pass, and every kind of problem" {
   verdicts = cases.flat_map(((site, agency)) => model(site, agency))
   expect verdicts.any(verdict => verdict.queue_ft is none)
   expect verdicts.any(verdict => verdict.has_bad_signs)
-  expect verdicts.any(verdict => verdict.late_first_sign is not none)
+  expect verdicts.any(verdict => verdict.late_sign is not none)
   expect verdicts.any(verdict => verdict.lacks_flagger)
   expect verdicts.any(verdict => verdict.hides_flagger)
   expect verdicts.any(verdict => verdict.hidden.any(place => place.0))

@@ -68,16 +68,22 @@ fn describe(problem: Problem, signing: Signing) -> Text {
     :sign(fault) => describe_fault(fault, signing)
     :no_flagger => "No flagger: nobody stops these drivers from entering the open lane."
     :endless_queue => "Endless queue: it would outgrow any signs, since traffic can't be cleared."
-    :late_warning(first_sign, queue_end) => {
-      lead = first_sign.to_go_ft - queue_end.to_go_ft
+    :late_warning(sign, queue_end) => {
+      spot = signing.track.spot(sign.feet)
+      lead = spot.to_go_ft - queue_end.to_go_ft
       ending = if lead < 0 {
         "beyond the signs: it ends {-lead} ft before"
       } else {
         "too near the signs: it ends {lead} ft after"
       }
 
-      "Queue {ending} the first sign, at {place(first_sign)}. "
-        + "Drivers need {signing.row.warning_ft} ft of warning."
+      warning = if signing.row.warning_sign is none {
+        "the first sign, at {place(spot)}"
+      } else {
+        posted(sign, signing)
+      }
+
+      "Queue {ending} {warning}. Drivers need {signing.row.warning_ft} ft of warning."
     }
     :hidden_flagger(track, block) => "Flagger hidden: {describe_block("the flagger", block, track)}"
     :hidden_queue(track, spot) => {

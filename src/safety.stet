@@ -1,5 +1,6 @@
 // What a safe layout is, in terms of the two input files alone. Only claims use this. It calls none
 // of the program's code, and has to stay that way, so that a slip there can't change it too.
+import unicode
 import ./layout { Direction, Layout, SideRoad, Sign }
 import ./profile { Heading, Profile, Ruler }
 import ./signs { Placed }
@@ -72,6 +73,20 @@ pub spec fn queue_ft(vph: Int, cycle: Int, rules: QueueRules) -> Int {
 
 pub spec fn row_for(rows: [Row], mph: Int) -> Row? { rows.first_where(row => row.mph == mph) }
 
+// The sign at this index of the row's list is the one that it names, or else it names none.
+pub spec fn warns_of_queue(row: Row, rank: Int) -> Bool {
+  opaque
+
+  name = row.warning_sign else return true
+  row.signs.get(rank) is some(spacing) and unicode.name_key(spacing.sign) == unicode.name_key(name)
+}
+
+pub spec fn lists_its_warning_sign(row: Row) -> Bool {
+  opaque
+
+  any rank in 0..row.signs.size { warns_of_queue(row, rank) }
+}
+
 // The drive along one road, to the end of `ruler`. Positions are in feet before that.
 pub spec data Drive { profile: Profile, ruler: Ruler, row: Row, heights: Heights }
 
@@ -114,9 +129,11 @@ pub spec fn Drive.counted(self, posted: [Sign]) -> [Placed] {
   posted.filter_map(sign => signs.counts_as(sign, @ruler, @row.signs))
 }
 
-// The signs are as the row asks, and one of them gives enough warning of the queue.
+// The signs are as the row asks, and one that warns of the queue is far enough before it.
 pub spec fn Drive.is_warned(self, met: [Placed], queue: Int) -> Bool {
-  signs.follow_series(met, @row.signs) and any sign in met { sign.feet >= queue + @row.warning_ft }
+  signs.follow_series(met, @row.signs) and any sign in met {
+    warns_of_queue(@row, sign.rank) and sign.feet >= queue + @row.warning_ft
+  }
 }
 
 pub spec fn Drive.is_safe(self, posted: [Sign], queue: Int, has_flagger: Bool) -> Bool {
@@ -191,6 +208,13 @@ pub spec fn layout_is_safe(site: Layout, agency: Tables, cycle: Int?) -> Bool {
 
 pub spec fn has_no_stray_flagger(site: Layout) -> Bool {
   every road in site.side_roads { road.flagger is none or is_inside(site, road) }
+}
+
+// This goes for the rows that no approach uses too.
+pub spec fn lists_every_warning_sign(agency: Tables) -> Bool {
+  (every row in agency.main_road { lists_its_warning_sign(row) })
+    and (every row in agency.side_road_inside { lists_its_warning_sign(row) })
+    and every row in agency.side_road_outside { lists_its_warning_sign(row) }
 }
 
 // The right table has a row for the speed of each direction and each side road.

@@ -1,6 +1,7 @@
 // The agency's tables. Every distance that a layout is held to comes from here, with no defaults.
 import json { Json }
 import unicode
+import ./safety
 import ./units { Feet, Height, Mph, Name, Vph }
 
 pub data Tables {
@@ -37,8 +38,19 @@ pub type Rows = List<Row> where has_distinct_speeds(it), "has two rows for one s
 pub data Row {
   mph: Mph,
   sight_ft: Feet,    // how far ahead they have to see the flagger or a stopped vehicle
-  warning_ft: Feet,  // from the first sign to the back of the queue
+  warning_ft: Feet,  // from the sign that warns of the queue to the back of it
   signs: Series,
+  warning_sign: Name? = none,  // which of them that is, if not just the first that's passed
+}
+
+// Whether `warning_ft` may be measured from the sign at this index of the series.
+pub fn Row.warns_of_queue(self, rank: Size) -> Bool {
+  require rank < @signs.size
+
+  claim result == safety.warns_of_queue(self, rank)
+
+  name = @warning_sign else return true
+  unicode.name_key(@signs[rank].sign) == unicode.name_key(name)
 }
 
 // The signs that an approach needs, in the order that drivers should meet them.
@@ -54,6 +66,9 @@ pub type RoadKind = main_road | side_road_inside | side_road_outside
 
 pub data NoRow { kind: RoadKind, mph: Mph }
 
+// A row's `warning_sign` isn't one of its signs.
+pub data UnknownWarningSign { kind: RoadKind, mph: Mph, name: Name }
+
 fn has_distinct_speeds(rows: [Row]) -> Bool { Set.of(rows.map(row => row.mph)).size == rows.size }
 
 fn has_distinct_signs(series: [Spacing]) -> Bool {
@@ -65,6 +80,20 @@ pub fn Tables.rows(self, kind: RoadKind) -> [Row] {
     :main_road => @main_road
     :side_road_inside => @side_road_inside
     :side_road_outside => @side_road_outside
+  }
+}
+
+// This isn't in a `where` on Row, whose message couldn't give the name.
+pub fn Tables.refuse_unknown_warning_sign(self) {
+  claim succeeds == safety.lists_every_warning_sign(self)
+
+  for kind in RoadKind.all {
+    for row in @rows(kind) {
+      name = row.warning_sign else continue
+      if not row.signs.any(spacing => unicode.name_key(spacing.sign) == unicode.name_key(name)) {
+        fail UnknownWarningSign { kind, mph: row.mph, name }
+      }
+    }
   }
 }
 
