@@ -69,7 +69,7 @@ src/safety.stet says what a safe layout is, in terms of the two input files and 
 - **The traffic.** A layout never passes unless a cycle that the agency allows clears all of it, with every side road's count, and a turn for each one inside the zone. The cycle is the shortest that does, and the queues that are checked have exactly the length given under Queues. Moving a side road's flagger back never shortens the cycle or raises the capacity.
 - **The refusals.** A layout goes unchecked exactly when one of its approach speeds has no row in the right table, a side road outside the zone has a flagger, or any row's `warning_sign` isn't one of its signs.
 - **The ground.** Each height is on the straight grade between two surveyed points, rounded down to 0.001 ft.
-- **The harms,** in src/harms.stet. In a layout that passes, neither the warning signs nor the survey run out before the back of a main road's queue, and nobody gets from a side road to the work without passing a warning sign. Only a sign that the tables name counts as one. On every road, no hill as high as both ends of the sight line stands between a driver who needs to stop and the flagger or any part of the queue on that road. Nor does one hide a vehicle waiting at a junction outside the zone. On a side road, all the ground under those sight lines was surveyed. The cycle has time for all its arrivals, every changeover and every drive from a flagger through the zone.
+- **The harms,** in src/harms.stet. In a layout that passes, neither the warning signs nor the survey run out before the back of a main road's queue, and nobody gets from a side road to the work without passing a warning sign. Only a sign that the tables name counts as one, and before a main road's queue it has to be the row's `warning_sign`, if it has one. Naming a `warning_sign` never turns a fail into a pass. On every road, no hill as high as both ends of the sight line stands between a driver who needs to stop and the flagger or any part of the queue on that road. Nor does one hide a vehicle waiting at a junction outside the zone. On a side road, all the ground under those sight lines was surveyed. The cycle has time for all its arrivals, every changeover and every drive from a flagger through the zone.
 - **The exit code.** A check only exits with 0 if the layout that was read passes against the tables that were read. The report that's printed comes from that same check.
 
 The proofs cover the calls that return, and take the `unicode` library's word for whether two sign names match. They show that the program follows the method described here, and not that the method suits a real road (see its limits under Queues, and the open question in NOTES.md).

@@ -1,9 +1,14 @@
 // What must never happen to a driver, whatever the rules in safety.stet say. These are worded in
 // plain stations. They hold of every layout that passes, since check.run passes just the safe ones.
+part proofs/naming
+
 import unicode
+import ./check
 import ./layout { Layout, SideRoad, Sign }
 import ./profile { Heading, Profile }
+import ./queues
 import ./safety { Drive }
+import ./signs { Placed }
 import ./tables { QueueRules, Row, Tables }
 import ./units { Height }
 
@@ -14,12 +19,22 @@ spec fn warns(sign: Sign, row: Row) -> Bool {
   row.signs.any(spacing => unicode.name_key(spacing.sign) == unicode.name_key(sign.sign))
 }
 
+// It's also the sign that the agency chose to warn of a queue, if it chose one.
+spec fn warns_of_stopping(sign: Sign, row: Row) -> Bool {
+  opaque
+
+  warns(sign, row)
+    and if row.warning_sign is some(name) { unicode.name_key(sign.sign) == unicode.name_key(name) }
+}
+
 // Every sign that's counted is a warning that was posted, at that many feet before the end of the
 // drive.
 proof fn counted_signs_are_posted(drive: Drive, posted: [Sign]) {
   claim every met in drive.counted(posted) {
     met.feet > 0 and any sign in posted {
-      warns(sign, drive.row) and sign.at == profile.station_before(drive.ruler, met.feet)
+      warns(sign, drive.row)
+        and sign.at == profile.station_before(drive.ruler, met.feet)
+        and if safety.warns_of_queue(drive.row, met.rank) { warns_of_stopping(sign, drive.row) }
     }
   }
 }
@@ -38,10 +53,10 @@ pub proof fn no_queue_outruns_its_warning(
   claim any row in agency.main_road {
     row.mph == way.mph and match heading {
       :up => way.signs.any(
-        sign => warns(sign, row) and sign.at <= way.flagger - queue - row.warning_ft
+        sign => warns_of_stopping(sign, row) and sign.at <= way.flagger - queue - row.warning_ft
       ) and site.profile[0].0 <= way.flagger - queue - row.sight_ft
       :down => way.signs.any(
-        sign => warns(sign, row) and sign.at >= way.flagger + queue + row.warning_ft
+        sign => warns_of_stopping(sign, row) and sign.at >= way.flagger + queue + row.warning_ft
       ) and site.profile[site.profile.size - 1].0 >= way.flagger + queue + row.sight_ft
     }
   }
@@ -287,4 +302,43 @@ pub proof fn no_drive_is_free(site: Layout, rules: QueueRules, cycle: Int) {
   setbacks_are_charged(site, rules, site.side_roads)
   prove (lost - turns * rules.changeover_seconds) * site.zone_mph * 5280 >= feet * 3600
   prove cycle - flowing >= lost
+}
+
+// The rows are the same, but that `named` may have a warning sign where `plain` has none.
+spec fn rows_only_add_names(named: [Row], plain: [Row]) -> Bool {
+  named.size == plain.size and every index, row in plain { row_only_adds_a_name(named[index], row) }
+}
+
+spec fn row_only_adds_a_name(named: Row, plain: Row) -> Bool {
+  named.mph == plain.mph
+    and named.sight_ft == plain.sight_ft
+    and named.warning_ft == plain.warning_ft
+    and identical(named.signs, plain.signs)
+    and (plain.warning_sign is none or plain.warning_sign == named.warning_sign)
+}
+
+spec fn only_adds_names(named: Tables, plain: Tables) -> Bool {
+  named.heights == plain.heights
+    and named.queues == plain.queues
+    and rows_only_add_names(named.main_road, plain.main_road)
+    and rows_only_add_names(named.side_road_inside, plain.side_road_inside)
+    and rows_only_add_names(named.side_road_outside, plain.side_road_outside)
+}
+
+// Naming a warning sign, in any number of rows, never turns a fail into a pass.
+pub proof fn naming_a_sign_passes_nothing_new(site: Layout, named: Tables, plain: Tables) {
+  require only_adds_names(named, plain)
+
+  claim if check.run(site, named) returns strict and check.run(site, plain) returns lax {
+    if strict.passes() { lax.passes() }
+  }
+
+  if queues.flow(site, named.queues).cycle_seconds is some(cycle)
+      and safety.layout_is_safe(site, named, cycle) {
+    naming_passes_no_main_road(site, named, plain, cycle, :up)
+    naming_passes_no_main_road(site, named, plain, cycle, :down)
+    prove every road in site.side_roads { safety.side_road_is_safe(site, plain, road, cycle) } by {
+      naming_passes_no_side_road(site, named, plain, cycle, road)
+    }
+  }
 }
