@@ -43,7 +43,7 @@ The program has no distances of its own. **The numbers in examples/tables.json a
 | a row's `sight_ft` | How far ahead a driver has to see the flagger or a stopped vehicle. |
 | a row's `warning_ft` | The least distance from the sign that warns of the queue to the back of it. |
 | a row's `warning_sign`? | Which of the row's signs that is. Without it the first sign counts, so a queue may cover all the others. |
-| a row's `signs` | Each `sign` in driving order, with the `min_ft` and `max_ft`? from it to the next, or from the last to the flagger or junction. |
+| a row's `signs` | Each `sign` in driving order, with the `min_ft` and `max_ft`? from it to the next, or from the last to the flagger or junction. **Only `max_ft` limits how far back a sign may stand.** Without it, a sign ten miles back counts. |
 
 ## Queues
 In a cycle, each direction and each side road inside the zone gets one turn. Each turn loses the time to drive the whole zone at `zone_mph`, plus the changeover. A side road's drive starts at its flagger, so that distance from the junction is added, or 0 if it has none. Each drive is rounded up once, to whole seconds. The cycle is the shortest that clears all arrivals:

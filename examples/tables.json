@@ -11,16 +11,16 @@
     {
       "mph": 45, "sight_ft": 360, "warning_ft": 360,
       "signs": [
-        { "sign": "ROAD WORK AHEAD", "min_ft": 350 },
-        { "sign": "ONE LANE ROAD AHEAD", "min_ft": 350 },
+        { "sign": "ROAD WORK AHEAD", "min_ft": 350, "max_ft": 1000 },
+        { "sign": "ONE LANE ROAD AHEAD", "min_ft": 350, "max_ft": 1000 },
         { "sign": "FLAGGER AHEAD", "min_ft": 350, "max_ft": 700 }
       ]
     },
     {
       "mph": 55, "sight_ft": 495, "warning_ft": 500,
       "signs": [
-        { "sign": "ROAD WORK AHEAD", "min_ft": 500 },
-        { "sign": "ONE LANE ROAD AHEAD", "min_ft": 500 },
+        { "sign": "ROAD WORK AHEAD", "min_ft": 500, "max_ft": 1500 },
+        { "sign": "ONE LANE ROAD AHEAD", "min_ft": 500, "max_ft": 1500 },
         { "sign": "FLAGGER AHEAD", "min_ft": 500, "max_ft": 1000 }
       ]
     }
@@ -29,15 +29,15 @@
     {
       "mph": 25, "sight_ft": 155, "warning_ft": 155,
       "signs": [
-        { "sign": "ROAD WORK AHEAD", "min_ft": 100 },
-        { "sign": "FLAGGER AHEAD", "min_ft": 100 }
+        { "sign": "ROAD WORK AHEAD", "min_ft": 100, "max_ft": 500 },
+        { "sign": "FLAGGER AHEAD", "min_ft": 100, "max_ft": 500 }
       ]
     }
   ],
   "side_road_outside": [
     {
       "mph": 25, "sight_ft": 155, "warning_ft": 155,
-      "signs": [{ "sign": "ROAD WORK AHEAD", "min_ft": 100 }]
+      "signs": [{ "sign": "ROAD WORK AHEAD", "min_ft": 100, "max_ft": 500 }]
     }
   ]
 }

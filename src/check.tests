@@ -184,6 +184,14 @@ test "a rise that hides the queue from the tables' driver hides nothing from a t
   expect run(site, agency).passes()
 }
 
+test "only max_ft keeps a sign from standing ten miles back" {
+  var site = flat_road(), agency = sample_tables()
+  site.up.signs[0].at = 2300 - 52_800
+  expect problems_of(site, east) is [:sign(:too_far(_, 52_800, 1000))]
+  agency.main_road[0].signs[0].max_ft = none
+  expect run(site, agency).passes()
+}
+
 test "a named sign has to lead the queue by the warning distance, to the foot" {
   var agency = sample_tables()
   agency.main_road[0].warning_sign = "ONE LANE ROAD AHEAD"

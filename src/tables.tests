@@ -17,11 +17,11 @@ test "tables that are unclear or incomplete are refused" {
   expect refusal(`"mph": 55`, `"mph": 45`) == `"main_road": has two rows for one speed`
   expect refusal("ONE LANE ROAD AHEAD", "road work ahead")
     == `"main_road[0].signs": needs at least one sign, and none twice`
-  expect refusal(`[{ "sign": "ROAD WORK AHEAD", "min_ft": 100 }]`, "[]")
+  expect refusal(`[{ "sign": "ROAD WORK AHEAD", "min_ft": 100, "max_ft": 500 }]`, "[]")
     == `"side_road_outside[0].signs": needs at least one sign, and none twice`
   expect refusal("700", "349") == `"main_road[0].signs[2]": max_ft is less than min_ft`
   expect refusal("700", "700.5") == `"main_road[0].signs[2].max_ft": must be a whole number`
-  expect refusal("max_ft", "most_ft")
+  expect refusal(`"max_ft": 700`, `"most_ft": 700`)
     == `"main_road[0].signs[2]": line 16: the name at column 51 isn't allowed here`
   expect refusal(`"sight_ft": 360,`, "") == `"main_road[0].sight_ft": is needed`
   expect refusal("2.0", "0") == `"heights.vehicle_ft": must be more than 0 and at most 100`
@@ -49,7 +49,14 @@ test "no number in the tables has a default" {
 
 test "what the tables may leave out isn't filled in" {
   (first_table, _) = example.cut_text(",\n  \"side_road_inside\"")
-  tables = json.decode_strict<Tables>(first_table + "}")
+  tables = json.decode_strict<Tables>(first_table.replace(`, "max_ft": 1000`, "") + "}")
   expect tables.side_road_inside.is_empty() and tables.side_road_outside.is_empty()
   expect tables.main_road[0].signs[0].max_ft is none
+  expect tables.main_road[0].warning_sign is none
+}
+
+test "the example limits how far back every sign may stand" {
+  tables = json.decode_strict<Tables>(example)
+  rows = tables.rows(each(RoadKind.all))
+  expect rows.all(row => row.signs.all(spacing => spacing.max_ft is not none))
 }
