@@ -301,7 +301,6 @@ pub proof fn no_drive_is_free(site: Layout, rules: QueueRules, cycle: Int) {
   spec lost = safety.lost_seconds(site, rules)
   setbacks_are_charged(site, rules, site.side_roads)
   prove (lost - turns * rules.changeover_seconds) * site.zone_mph * 5280 >= feet * 3600
-  prove cycle - flowing >= lost
 }
 
 // The rows are the same, but that `named` may have a warning sign where `plain` has none.

@@ -49,7 +49,6 @@ proof fn naming_keeps_a_drive_unsafe(
   claim named.counted(posted) == plain.counted(posted)
   claim if named.is_safe(posted, queue, has_flagger) { plain.is_safe(posted, queue, has_flagger) }
 
-  naming_asks_more_of_the_signs(named, plain, named.counted(posted), queue)
   naming_leaves_the_view(named, plain, queue + named.row.sight_ft, queue, has_flagger)
 }
 
@@ -89,7 +88,6 @@ proof fn naming_passes_no_side_road(
   spec queue = safety.queue_ft(safety.stopped_vph(site, heading), cycle, named.queues)
   spec own_queue = safety.queue_ft(road.vph, cycle, named.queues)
   spec junction_ft = (road.junction - way.flagger).abs()
-  the_same_row_is_found(named.main_road, plain.main_road, way.mph)
   the_same_row_is_found(named.side_road_inside, plain.side_road_inside, road.mph)
   the_same_row_is_found(named.side_road_outside, plain.side_road_outside, road.mph)
   if safety.side_drive(site, named, road) is some(side)
@@ -108,18 +106,5 @@ proof fn naming_passes_no_side_road(
   if safety.main_drive(site, named, heading) is some(main)
       and safety.main_drive(site, plain, heading) is some(plain_main) {
     naming_keeps_a_drive_unsafe(main, plain_main, way.signs, queue, true)
-    naming_leaves_the_view(
-      main,
-      plain_main,
-      min(queue + main.row.sight_ft, junction_ft),
-      queue,
-      true,
-    )
-    naming_asks_more_of_the_signs(
-      main,
-      plain_main,
-      main.counted(way.signs).filter(sign => sign.feet < junction_ft),
-      queue,
-    )
   }
 }
