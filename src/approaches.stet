@@ -130,6 +130,11 @@ pub fn list(site: Layout, agency: Tables, cycle: CycleSeconds?) -> List<Approach
     invariant all.size == 2 + done
     invariant every index in 0..done { stands_for(all[2 + index], site.side_roads[index], site) }
 
+    // The prover can find this by itself, but only with its longer search.
+    invariant if safety.lists_every_warning_sign(agency) {
+      every approach in all { safety.lists_its_warning_sign(approach.signing.row) }
+    }
+
     all.push(match site.heading_from(road) {
       some(heading) => scene.side_road_outside(road, heading)
       none => scene.side_road_inside(road)
@@ -161,6 +166,10 @@ fn Scene.main_road(self, heading: Heading) -> Approach {
       }
   }
 
+  claim if succeeds and safety.lists_every_warning_sign(@agency) {
+    safety.lists_its_warning_sign(result.signing.row)
+  }
+
   direction = @site.direction(heading)
   row = @agency.row(:main_road, direction.mph)
   track = Track { road: :main, ruler: @site.ruler(heading) }
@@ -182,6 +191,10 @@ fn Scene.side_road_inside(self, road: SideRoad) -> Approach {
   claim succeeds == (safety.side_drive(@site, @agency, road) is not none)
   claim if succeeds {
     is_safe(result, @agency.heights) == safety.side_road_is_safe(@site, @agency, road, @cycle)
+  }
+
+  claim if succeeds and safety.lists_every_warning_sign(@agency) {
+    safety.lists_its_warning_sign(result.signing.row)
   }
 
   row = @agency.row(:side_road_inside, road.mph)
@@ -208,6 +221,10 @@ fn Scene.side_road_outside(self, road: SideRoad, heading: Heading) -> Approach {
       and safety.main_drive(@site, @agency, heading) is not none)
   claim if succeeds {
     is_safe(result, @agency.heights) == safety.side_road_is_safe(@site, @agency, road, @cycle)
+  }
+
+  claim if succeeds and safety.lists_every_warning_sign(@agency) {
+    safety.lists_its_warning_sign(result.signing.row)
   }
 
   row = @agency.row(:side_road_outside, road.mph)
