@@ -30,7 +30,7 @@ Both files are JSON, so start from a copy of the examples. A *station* is a posi
 | `profile` | `[station, elevation]` points, by rising station, with up to three decimals of a foot. Straight grades join them, so survey crests closely. It has to reach a sight distance past the longest queue. |
 | `zone_mph` | The speed of traffic in the open lane. |
 | `up`, `down` | Traffic toward higher stations, and toward lower ones. Each has a `name`, an approach speed `mph`, a peak count `vph` (vehicles an hour, without the side roads' traffic), its `flagger`'s station, and `signs`?, as in `{"at": 1950, "sign": "ROAD WORK AHEAD"}`. The work zone lies between the two flaggers. |
-| `side_roads`? | Each has a `name`, the main road's station at its `junction`, `mph`, the `vph` that come out of it, and its own `profile`, `signs`? and `flagger`?. Those three use *side stations*, which are feet from the junction. |
+| `side_roads`? | Each has a `name`, the main road's station at its `junction`, `mph`, the `vph` that come out of it, and its own `profile`, `signs`? and `flagger`?. Those three use *side stations*, which are feet from the junction. Outside the zone, every side road's profile has to show a clear view of a vehicle waiting at the junction, for that road's own `sight_ft`, whichever signs serve it. Inside the zone, the view is traced only as far as the road's flagger. |
 
 ## The agency's tables
 The program has no distances of its own. **The numbers in examples/tables.json are only an illustration,** so replace them with your agency's.
@@ -78,6 +78,6 @@ Only tested:
 - Which problems a failing approach lists. A separate, slow model checks them on random layouts, speeds and tables: each fault of the signs, each hidden station of a queue, each unsurveyed station, the queue's length and the signs that aren't counted. The crest that's blamed is tested on examples.
 - A crest's sight distance, against the textbook formula.
 - Reading the files, including that no number has a default, on examples and damaged input.
-- The report's words, including its PASS or FAIL line, and which exit code a pass, a fail or an error gets.
+- The report's words, including its PASS or FAIL line, the road or sign that a refusal names, and which exit code a pass, a fail or an error gets.
 
 Checked at run time: numbers against the ranges in src/units.stet and src/tables.stet as they're read, and overflow.
