@@ -1,7 +1,7 @@
 # Notes
 
 ## Open questions about the spec
-- **Should a side road inside the zone have a clear view of its junction too?** The owner's rule is that nothing hides "a side road's junction or queue". We read that as the place where its drivers stop. Inside the zone that's the flagger and the queue, so the ground between the flagger and the junction is neither traced nor has to be surveyed. A crest there passes, however far back the flagger stands. The alternative is to trace that junction as we do outside the zone.
+None.
 
 ## Rules that must always hold
 1. If more traffic arrives than alternating traffic can clear, the layout never passes.
@@ -10,9 +10,13 @@
 4. Distances come from the supplied tables alone. A speed that they don't list is never guessed at.
 5. No queue ends beyond the sign that warns of it, or so near it that drivers have too little warning. That's the row's `warning_sign`, or else the first sign.
 6. No hill hides the flagger, or the back of the queue at any length that it grows through, from a driver who needs to stop. Road that wasn't surveyed is never taken to be clear.
-7. In a layout that passes, no hill or unsurveyed ground hides a side road's queue from its drivers. Outside the zone the same goes for a vehicle waiting at its junction, at the side road's own sight distance, whichever signs serve it.
+7. In a layout that passes, no hill or unsurveyed ground hides a side road's queue from its drivers. Inside the zone, the road is traced only as far as its flagger. Outside the zone the same goes for a vehicle waiting at its junction, at the side road's own sight distance, whichever signs serve it.
 8. Moving a side road's flagger back never shortens the cycle or raises the capacity.
 9. Naming a `warning_sign` never turns a fail into a pass.
+10. A suggested layout, saved and checked against the same tables, always passes.
+11. A suggestion never gives up any of the work zone, and changes nothing but flaggers and signs.
+12. No pair of flagger stations with a smaller total move passes under the rules for a suggestion, and "No suggestion" means that none does.
+13. `--save` never replaces anything.
 
 ## Other rules
 - A speed with no row of its own in the right table stops the check, with exit code 2. So does a field that isn't known.
@@ -31,3 +35,7 @@
 - All the traffic of a side road outside the zone is taken to turn toward the work, and lengthens that side's queue. Its sight lines along the main road are traced from the junction on, at the main road's sight distance, and never around the corner.
 - Such a road is judged by the main road's signs if its drivers pass a copy of each, the queue stops short of the junction, and it has no counted signs of its own. A sign right at the junction isn't passed. It then follows the main road's row for its `warning_ft` and `warning_sign`.
 - Otherwise it needs the `side_road_outside` signs. If the main road's queue reaches the junction, the side road gets a queue of its own, which its signs and sight lines have to cover. The report measures that queue from the main road's flagger.
+- A suggested sign may stand beyond the profile, since signs aren't traced. An approach fails at a pair where a new sign's station would be too large for a layout to hold.
+- A new series replaces every old sign that its row names, even one that stood past the flagger. In a saved layout it comes after the signs that stay.
+- An approach counts as passing at a pair even if others fail there. So when each passes somewhere, but never all at once, "No suggestion" names none of them.
+- `--save` refuses a name that's taken, even by a folder or a broken link, and even if there's nothing to suggest. If the write fails, the report and the suggestion are still printed.
