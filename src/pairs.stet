@@ -1,0 +1,50 @@
+// Arranges a layout around one pair of stations for the main road's flaggers.
+import ./layout { Layout, Sign }
+import ./queues
+import ./series
+import ./stops { Stop }
+import ./tables { CycleSeconds, NoRow, Tables }
+import ./units { Station }
+
+// Returns none if the lane would be overloaded, or a side road would have no row.
+pub fn arrange(site: Layout, agency: Tables, up: Station, down: Station) -> Layout? {
+  require up <= site.up.flagger, site.down.flagger <= down
+
+  var trial = with_flaggers(site, up, down)
+  cycle = try queues.flow(trial, agency.queues).cycle_seconds
+  settle_signs(edit trial, agency, cycle) catch NoRow(_) { return none }
+  trial
+}
+
+fn with_flaggers(take site: Layout, up: Station, down: Station) -> Layout {
+  require up <= site.up.flagger, site.down.flagger <= down
+
+  site.up.flagger = up
+  site.down.flagger = down
+  for edit road in site.side_roads {
+    if up <= road.junction <= down and road.flagger is none { road.flagger = 0 }
+  }
+
+  site
+}
+
+// The main road goes first, since its signs may serve a side road.
+fn settle_signs(edit trial: Layout, agency: Tables, cycle: CycleSeconds) {
+  up = stops.on_main_road(trial, agency, cycle, :up)
+  if not up.is_warned_by(trial.up.signs) { renew(edit trial.up.signs, up) }
+
+  down = stops.on_main_road(trial, agency, cycle, :down)
+  if not down.is_warned_by(trial.down.signs) { renew(edit trial.down.signs, down) }
+
+  for index in 0..trial.side_roads.size {
+    stop = stops.on_side_road(trial, agency, cycle, trial.side_roads[index])
+    if not stop.is_side_road_warned(trial, agency, cycle, trial.side_roads[index]) {
+      renew(edit trial.side_roads[index].signs, stop)
+    }
+  }
+}
+
+// Where no series will do, the faulty signs stay, and so the approach fails.
+fn renew(edit posted: List<Sign>, stop: Stop) {
+  posted = series.replace(posted, stop.row, stop.ruler, stop.queue_ft) else return
+}
