@@ -1,0 +1,59 @@
+// Searches for the passing layout whose main flaggers have moved least.
+import ./check { Outcome }
+import ./layout { Layout }
+import ./pairs
+import ./profile { Heading }
+import ./queues
+import ./tables { Tables }
+import ./units { Name, Station }
+
+// A flagger moves by a multiple of this many feet.
+pub type Step = Int where 10 <= it <= 1000
+
+pub type Suggestion = found(Layout, Outcome) | overloaded | no_pair(never_passed: List<Name>)
+
+// Where this flagger may stand, nearest first.
+fn stations(site: Layout, heading: Heading, step: Step) -> List<Station> {
+  ruler = site.ruler(heading)
+  (first, last) = (site.profile[0].0, site.profile[site.profile.size - 1].0)
+  farthest_ft = max(ruler.feet_before(first), ruler.feet_before(last))
+  var found: List<Station> = [ruler.end]
+  for steps in 1..farthest_ft / step + 1 {
+    station = ruler.station(steps * step)
+    if first <= station <= last { found.push(station) }
+  }
+
+  found
+}
+
+// The layout has to be one that check.run gives a verdict on.
+pub fn find(site: Layout, agency: Tables, step: Step) -> Suggestion {
+  if queues.flow(site, agency.queues).cycle_seconds is none { return :overloaded }
+
+  names = [site.up.name, site.down.name] + site.side_roads.map(road => road.name)
+  var best: Layout? = none, has_passed = List.filled(names.size, false)
+  downs = stations(site, :down, step)
+  for up in stations(site, :up, step) {
+    for down in downs {
+      // The least total move makes the shortest zone. On a tie, the earlier `up` has moved less.
+      if best is some(shortest) and down - up >= shortest.zone_ft() { break }
+
+      // A longer zone would only lose more time, and cover more junctions.
+      trial = pairs.arrange(site, agency, up, down) else break
+      verdicts = check.run(trial, agency).checked.map(one => one.problems.is_empty())
+      for index, passes in verdicts {
+        if passes { has_passed[index] = true }
+      }
+
+      if verdicts.all(passes => passes) { best = trial }
+    }
+  }
+
+  if best is some(found) { return :found(found, check.run(found, agency)) }
+  var never_passed = List<Name>()
+  for index, name in names {
+    if not has_passed[index] { never_passed.push(name) }
+  }
+
+  :no_pair(never_passed)
+}

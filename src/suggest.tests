@@ -1,0 +1,40 @@
+import ./layout { SideRoad }
+import ./samples { flat_road, ridge_road, sample_tables, side_road }
+
+fn zone(site: Layout, step: Step) -> (Station, Station)? {
+  :found(layout, outcome) = find(site, sample_tables(), step) else return none
+  expect outcome.passes()
+  (layout.up.flagger, layout.down.flagger)
+}
+
+test "a flagger stays, or moves away from the zone by whole steps to a station on the profile" {
+  var site = flat_road()
+  expect stations(site, :up, 1000) == [3000, 2000, 1000, 0]
+  expect stations(site, :down, 1000) == [3800, 4800, 5800, 6800]
+
+  site.profile = [(1, 100.0), (1999, 100.0)]
+  expect stations(site, :up, 1000) == [3000, 1000]
+  expect stations(site, :down, 1000) == [3800]
+}
+
+test "a layout that passes is suggested as it is" {
+  expect find(flat_road(), sample_tables(), 10) is :found(layout, _) and layout == flat_road()
+}
+
+test "the flagger moves just far enough to be seen" {
+  expect zone(ridge_road(), 100) == (2400, 3800)
+  expect zone(ridge_road(), 250) == (2250, 3800)
+}
+
+test "an overloaded lane gets no suggestion" {
+  var site = flat_road()
+  site.up.vph = 1051
+  expect find(site, sample_tables(), 100) is :overloaded
+}
+
+test "only the approaches that passed at no pair are named" {
+  var site = ridge_road()
+  short = SideRoad { ..side_road(6000), name: "Short Lane", profile: [(0, 100.0), (154, 100.0)] }
+  site.side_roads.push(short)
+  expect find(site, sample_tables(), 200) is :no_pair(names) and names == ["Short Lane"]
+}
