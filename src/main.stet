@@ -1,4 +1,4 @@
-// flagger LAYOUT --tables TABLES
+// flagger LAYOUT --tables TABLES [--suggest STEP]
 import cli
 import io
 import json { Json }
@@ -6,6 +6,7 @@ import system
 import ./check
 import ./layout { Layout, StrayFlagger }
 import ./report
+import ./suggest { Step }
 import ./tables { NoRow, Tables, UnknownWarningSign }
 
 // Checks a flagged lane closure against hills, side roads and expected queues. Exits with 0 if the
@@ -13,9 +14,12 @@ import ./tables { NoRow, Tables, UnknownWarningSign }
 data Options {
   layout: cli.File,  // the road, signs and traffic counts, as JSON
   tables: cli.File,  // the agency's tables, as JSON
+  step: Step?,       // suggest a layout that passes, moving flaggers STEP feet at a time
 }
 
-Options is cli.Cli { layout as "LAYOUT", tables as "-t --tables TABLES" }
+Options is cli.Cli {
+  layout as "LAYOUT", tables as "-t --tables TABLES", step as "--suggest STEP"
+}
 
 table Exit    | code: u8 {
   passed      | 0
@@ -45,7 +49,7 @@ fn run(options: Options) -> Exit {
       (any load<Layout>(file) returned loaded { file == options.layout and loaded == site })
         and (any load<Tables>(file) returned loaded { file == options.tables and loaded == agency })
         and result == if outcome.passes() { :passed } else { :failed }
-        and io.printed() == report.text(site.name, outcome).bytes
+        and if options.step is none { io.printed() == report.text(site.name, outcome).bytes }
     }
   }
 
@@ -63,7 +67,12 @@ fn run(options: Options) -> Exit {
     fail BadInput { message }
   }
 
-  io.with_stdout(add => add(report.text(site.name, outcome)))
+  var printed = report.text(site.name, outcome)
+  if options.step is some(step) {
+    printed.add(report.advice(site, suggest.find(site, agency, step)))
+  }
+
+  io.with_stdout(add => add(printed))
   if outcome.passes() { :passed } else { :failed }
 }
 

@@ -8,6 +8,7 @@ import ./samples {
 
 const mended_json: Str = embed "../examples/ridge-road-mended.json"
 const ridge_road_report: Str = embed "../test/golden/ridge-road.txt"
+const ridge_road_suggestion: Str = embed "../test/golden/ridge-road-suggestion.txt"
 const mended_report: Str = embed "../test/golden/ridge-road-mended.txt"
 
 fn with_tool(scene: fn()) {
@@ -45,10 +46,10 @@ test "input that can't be checked gets no verdict" with scenarios {
   })
 }
 
-fn run_on(site: Layout, agency: Tables = sample_tables()) -> CommandResult {
+fn run_on(site: Layout, agency: Tables = sample_tables(), options: Str = "") -> CommandResult {
   write_file("layout", json.encode(site))
   write_file("agency", json.encode(agency))
-  run_command("layout --tables agency")
+  run_command("layout --tables agency {options}")
 }
 
 fn failed(report: Str) -> CommandResult { CommandResult { exit_code: 1, stdout: "{report}\n" } }
@@ -275,5 +276,168 @@ test "an unknown warning sign is refused by name, even in an unused row" with sc
       "agency: the side_road_inside row for 25 mph has the warning_sign BE PREPARED TO STOP, "
         + "which isn't one of its signs"
     )
+  })
+}
+
+test "a suggestion follows the report, and leaves the exit code alone" with scenarios {
+  with_tool(() => {
+    expect run_command("ridge --tables tables --suggest 50")
+      == CommandResult { exit_code: 1, stdout: "{ridge_road_report}\n{ridge_road_suggestion}" }
+  })
+}
+
+test "new signs may stop serving a side road, which then gets its own" with scenarios {
+  var site = busy_road([quiet_road("Farm Road", 1300), quiet_road("Church Lane", 6000)])
+  (site.up.vph, site.down.vph) = (620, 200)
+  site.up.signs.append(posted([(2900, "LOOSE GRAVEL")]))
+  var agency = sample_tables()
+  agency.main_road[0].warning_sign = "one lane road ahead"
+  with_tool(() => {
+    expect run_on(site, agency, "--suggest 100") == failed("""
+      Flat Road
+      840 vehicles an hour arrive, and taking turns can clear 1310. A cycle takes 173 s.
+
+      Eastbound (main road, 45 mph): 1 problem
+        The queue reaches back 1150 ft, to station 1850.
+        LOOSE GRAVEL at station 2900 isn't counted: it's not in the table, or comes too late.
+        - Queue beyond the signs: it ends 250 ft before ONE LANE ROAD AHEAD at station 2100. Drivers need 360 ft of warning.
+
+      Westbound (main road, 45 mph): ok
+        The queue reaches back 400 ft, to station 4500.
+
+      Farm Road (side road outside the zone, 25 mph): 1 problem
+        The queue reaches back 1150 ft, to station 1850.
+        - Queue beyond the signs: it ends 250 ft before ONE LANE ROAD AHEAD at station 2100. Drivers need 360 ft of warning.
+
+      Church Lane (side road outside the zone, 25 mph): ok
+        The queue reaches back 400 ft, to station 4500.
+
+      FAIL: problems on 2 of 4 approaches.
+
+      Suggestion: a zone from station 3000 to 4100, with a cycle of 173 s.
+      Eastbound: set ROAD WORK AHEAD at station 1140.
+      Eastbound: set ONE LANE ROAD AHEAD at station 1490.
+      Eastbound: set FLAGGER AHEAD at station 2490.
+      Farm Road: set ROAD WORK AHEAD at side station 100.
+      """)
+  })
+}
+
+// The westbound flagger is just behind a knoll, and Pit Lane joins between them.
+fn knoll_road() -> Layout {
+  pit_lane = SideRoad {
+    ..side_road(4200),
+    name: "Pit Lane",
+    profile: [(0, 104.0), (800, 104.0)],
+    signs: posted([(300, "ROAD WORK AHEAD")]),
+  }
+
+  Layout {
+    ..busy_road([pit_lane]),
+    name: "Knoll Road",
+    profile: [(0, 100.0), (4100, 100.0), (4400, 112.0), (4700, 100.0), (8000, 100.0)],
+  }
+}
+
+const knoll_road_report: Str = """
+      Knoll Road
+      740 vehicles an hour arrive, and taking turns can clear 1310. A cycle takes 150 s.
+
+      Eastbound (main road, 45 mph): ok
+        The queue reaches back 625 ft, to station 2375.
+
+      Westbound (main road, 45 mph): 2 problems
+        The queue reaches back 550 ft, to station 4650.
+        - Flagger hidden: the crest at station 4400 leaves 351 ft of clear view to the flagger at station 4100. Drivers need 360 ft.
+        - Queue hidden at station 4100 to 4370: the crest at station 4400 leaves 134 ft of clear view to a vehicle at station 4340. Drivers need 360 ft.
+
+      Pit Lane (side road outside the zone, 25 mph): ok
+        The queue reaches back 175 ft, to side station 75.
+
+      FAIL: problems on 1 of 3 approaches.
+      """
+
+test "a junction that the suggested zone covers is inside it" with scenarios {
+  with_tool(() => {
+    expect run_on(knoll_road(), options: "--suggest 100") == failed("""
+      {knoll_road_report}
+
+      Suggestion: a zone from station 3000 to 4400, with a cycle of 279 s.
+      Eastbound: set ROAD WORK AHEAD at station 1465.
+      Eastbound: set ONE LANE ROAD AHEAD at station 2300.
+      Eastbound: set FLAGGER AHEAD at station 2650.
+      Westbound: move the flagger back 300 ft, to station 4400.
+      Westbound: set ROAD WORK AHEAD at station 5635.
+      Westbound: set ONE LANE ROAD AHEAD at station 5100.
+      Westbound: set FLAGGER AHEAD at station 4750.
+      Pit Lane: add a flagger at side station 0.
+      Pit Lane: set ROAD WORK AHEAD at side station 280.
+      Pit Lane: set FLAGGER AHEAD at side station 100.
+      """)
+  })
+}
+
+test "a pair is skipped if a junction that it covers has no row" with scenarios {
+  agency = Tables { ..sample_tables(), side_road_inside: [] }
+  with_tool(() => {
+    expect run_on(knoll_road(), agency, "--suggest 50") == failed("""
+      {knoll_road_report}
+
+      No suggestion: no pair of flagger stations passes.
+      Westbound: fails at every pair.
+      """)
+  })
+}
+
+test "an overloaded lane gets no suggestion" with scenarios {
+  var site = busy_road([])
+  site.up.vph = 1011
+  with_tool(() => {
+    expect run_on(site, options: "--suggest 50") == failed("""
+      Flat Road
+      1311 vehicles an hour arrive, and taking turns can clear 1310. OVER CAPACITY.
+
+      Eastbound (main road, 45 mph): 1 problem
+        - Endless queue: it would outgrow any signs, since traffic can't be cleared.
+
+      Westbound (main road, 45 mph): 1 problem
+        - Endless queue: it would outgrow any signs, since traffic can't be cleared.
+
+      FAIL: problems on 2 of 2 approaches.
+
+      No suggestion: the lane is overloaded.
+      """)
+  })
+}
+
+test "a layout that passes needs no change" with scenarios {
+  report = """
+      Flat Road
+      700 vehicles an hour arrive, and taking turns can clear 1310. A cycle takes 143 s.
+
+      Eastbound (main road, 45 mph): ok
+        The queue reaches back 600 ft, to station 2400.
+
+      Westbound (main road, 45 mph): ok
+        The queue reaches back 450 ft, to station 4550.
+
+      PASS: no problems on any of 2 approaches.
+
+      Suggestion: change nothing.
+      """
+  with_tool(() => {
+    expect run_on(busy_road([]), options: "--suggest {each(10, 1000)}")
+      == CommandResult { stdout: "{report}\n" }
+  })
+}
+
+test "a step has to be whole feet, from 10 to 1000" with scenarios {
+  with_tool(() => {
+    expect run_command("ridge -t tables --suggest {each(9, 1001, 0, -50)}")
+      == refused("--suggest must be 10 to 1000 (see --help)")
+    expect run_command("ridge -t tables --suggest {each("12.5", "far")}")
+      == refused("--suggest has to be an integer (see --help)")
+    expect run_command("ridge -t tables --suggest")
+      == refused("--suggest needs a value after it: STEP (see --help)")
   })
 }

@@ -1,9 +1,11 @@
-// Puts an outcome into words.
+// Puts an outcome, and a suggestion, into words.
 import ./approaches { Approach, Signing, Spot, Track }
 import ./check { Checked, Outcome, Problem }
+import ./layout { Direction, Layout }
 import ./queues { Flow }
 import ./sight { Block }
 import ./signs { Fault, Placed }
+import ./suggest { Suggestion }
 import ./tables { RoadKind }
 
 pub fn text(title: Str, outcome: Outcome) -> Text {
@@ -122,6 +124,55 @@ fn gap(sign: Placed, gap_ft: Int, signing: Signing) -> Text {
   }
 
   "{posted(sign, signing)} is {gap_ft} ft before {next}"
+}
+
+// What to change in the given layout. This follows its report, after a blank line.
+pub fn advice(given: Layout, suggestion: Suggestion) -> Text {
+  lines: List<Text> = match suggestion {
+    :found(found, _) if found == given => ["Suggestion: change nothing."]
+    :found(found, outcome) => changes(given, found, outcome)
+    :overloaded => ["No suggestion: the lane is overloaded."]
+    :no_pair(never_passed) => ["No suggestion: no pair of flagger stations passes."]
+      + never_passed.map(name => "{name}: fails at every pair.")
+  }
+
+  "\n" + lines.join("\n") + "\n"
+}
+
+fn changes(given: Layout, found: Layout, outcome: Outcome) -> List<Text> {
+  cycle = outcome.flow.cycle_seconds else panic("a layout that passes has a cycle")
+  zone = "a zone from station {found.up.flagger} to {found.down.flagger}"
+  var lines: List<Text> = ["Suggestion: {zone}, with a cycle of {cycle} s."]
+  lines.append(main_road_changes(given.up, found.up, outcome.checked[0].approach))
+  lines.append(main_road_changes(given.down, found.down, outcome.checked[1].approach))
+  for index, road in found.side_roads {
+    before = given.side_roads[index]
+    if before.flagger is none and road.flagger is some(at) {
+      lines.push("{road.name}: add a flagger at {station(:side, at)}.")
+    }
+
+    if road.signs != before.signs {
+      lines.append(new_series(outcome.checked[2 + index].approach))
+    }
+  }
+
+  lines
+}
+
+fn main_road_changes(before: Direction, after: Direction, approach: Approach) -> List<Text> {
+  var lines = List<Text>()
+  if after.flagger != before.flagger {
+    feet = (after.flagger - before.flagger).abs()
+    lines.push("{after.name}: move the flagger back {feet} ft, to {station(:main, after.flagger)}.")
+  }
+
+  if after.signs != before.signs { lines.append(new_series(approach)) }
+  lines
+}
+
+// A new series is all that's counted on its road, and is listed in driving order.
+fn new_series(approach: Approach) -> List<Text> {
+  approach.signing.placed.map(sign => "{approach.name}: set {posted(sign, approach.signing)}.")
 }
 
 fn station(road: approaches.Road, number: Int) -> Text {

@@ -26,6 +26,10 @@ fn stations(site: Layout, heading: Heading, step: Step) -> List<Station> {
   found
 }
 
+fn outcome_of(trial: Layout, agency: Tables) -> Outcome {
+  check.run(trial, agency) catch _ { panic("an arranged layout has every row that it needs") }
+}
+
 // The layout has to be one that check.run gives a verdict on.
 pub fn find(site: Layout, agency: Tables, step: Step) -> Suggestion {
   if queues.flow(site, agency.queues).cycle_seconds is none { return :overloaded }
@@ -40,7 +44,7 @@ pub fn find(site: Layout, agency: Tables, step: Step) -> Suggestion {
 
       // A longer zone would only lose more time, and cover more junctions.
       trial = pairs.arrange(site, agency, up, down) else break
-      verdicts = check.run(trial, agency).checked.map(one => one.problems.is_empty())
+      verdicts = outcome_of(trial, agency).checked.map(one => one.problems.is_empty())
       for index, passes in verdicts {
         if passes { has_passed[index] = true }
       }
@@ -49,7 +53,7 @@ pub fn find(site: Layout, agency: Tables, step: Step) -> Suggestion {
     }
   }
 
-  if best is some(found) { return :found(found, check.run(found, agency)) }
+  if best is some(found) { return :found(found, outcome_of(found, agency)) }
   var never_passed = List<Name>()
   for index, name in names {
     if not has_passed[index] { never_passed.push(name) }
