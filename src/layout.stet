@@ -14,7 +14,10 @@ pub data Layout {
   side_roads: List<SideRoad> = [],
 } where up.flagger < down.flagger, "up.flagger has to be at a lower station than down.flagger"
 
-pub Layout is Json
+pub Layout is Json { is_saved = true }
+
+// The layout as a file that people can edit.
+pub fn Layout.file_text(self) -> Text { json.pretty(json.encode(self)) + "\n" }
 
 // One direction of the main road. Its count leaves out what the side roads add.
 pub data Direction { name: Name, mph: Mph, vph: Vph, flagger: Station, signs: List<Sign> = [] }

@@ -1,4 +1,4 @@
-// flagger LAYOUT --tables TABLES [--suggest STEP]
+// flagger LAYOUT --tables TABLES [--suggest STEP [--save FILE]]
 import cli
 import io
 import json { Json }
@@ -15,10 +15,14 @@ data Options {
   layout: cli.File,  // the road, signs and traffic counts, as JSON
   tables: cli.File,  // the agency's tables, as JSON
   step: Step?,       // suggest a layout that passes, moving flaggers STEP feet at a time
-}
+  save: cli.File?,   // write the suggested layout to this new file
+} where save is none or step is not none, "--save needs --suggest"
 
 Options is cli.Cli {
-  layout as "LAYOUT", tables as "-t --tables TABLES", step as "--suggest STEP"
+  layout as "LAYOUT",
+  tables as "-t --tables TABLES",
+  step as "--suggest STEP",
+  save as "--save FILE"
 }
 
 table Exit    | code: u8 {
@@ -29,6 +33,7 @@ table Exit    | code: u8 {
 }
 
 data BadInput { message: Text }
+data NotSaved { cause: io.Error }
 
 fn load<T: Json + Owned>(file: cli.File) -> T {
   source = io.read(file.path()) catch e { fail BadInput { message: "{e.unquoted()}" } }
@@ -42,6 +47,20 @@ fn load<T: Json + Owned>(file: cli.File) -> T {
   }
 }
 
+fn name_is_taken(file: cli.File) -> BadInput {
+  BadInput { message: "{file.text()}: already exists, and --save never replaces anything" }
+}
+
+// Returns the error if the write fails, so that the report can still be printed.
+fn save(file: cli.File, site: Layout) -> io.Error? {
+  io.save_new(file.path(), site.file_text()) catch e {
+    if e.reason is :exists { fail name_is_taken(file) }
+    return e
+  }
+
+  none
+}
+
 fn run(options: Options) -> Exit {
   // The verdict and the report are the check's, on the layout and the tables that were read.
   claim if succeeds {
@@ -51,6 +70,11 @@ fn run(options: Options) -> Exit {
         and result == if outcome.passes() { :passed } else { :failed }
         and if options.step is none { io.printed() == report.text(site.name, outcome).bytes }
     }
+  }
+
+  // If the name can't even be looked up, that's for the write to report.
+  if options.save is some(file) and (io.exists(file.path()) catch _ { false }) {
+    fail name_is_taken(file)
   }
 
   site = load<Layout>(options.layout)
@@ -67,12 +91,17 @@ fn run(options: Options) -> Exit {
     fail BadInput { message }
   }
 
-  var printed = report.text(site.name, outcome)
+  var printed = report.text(site.name, outcome), save_error: io.Error? = none
   if options.step is some(step) {
-    printed.add(report.advice(site, suggest.find(site, agency, step)))
+    suggestion = suggest.find(site, agency, step)
+    printed.add(report.advice(site, suggestion))
+    if options.save is some(file) and suggestion is :found(found, _) {
+      save_error = save(file, found)
+    }
   }
 
   io.with_stdout(add => add(printed))
+  if save_error is some(cause) { fail NotSaved { cause } }
   if outcome.passes() { :passed } else { :failed }
 }
 
@@ -89,6 +118,7 @@ fn main() -> u8 {
   exit = run(options) catch failure {
     return match failure {
       BadInput(input) => stop(:not_checked, input.message)
+      NotSaved(e) => stop(:output_lost, "the suggestion wasn't saved: {e.cause.unquoted()}")
       io.Error(e) => stop(:output_lost, "the report is incomplete: {e}")
     }
   }
