@@ -423,7 +423,7 @@ fn random_layout(edit rng: Rng, agency: Tables) -> Layout {
   }
 }
 
-fn random_case(edit rng: Rng) -> (Layout, Tables) {
+pub fn random_case(edit rng: Rng) -> (Layout, Tables) {
   agency = random_tables(edit rng)
   (random_layout(edit rng, agency), agency)
 }

@@ -1,0 +1,173 @@
+// Compares suggestions with a slow model, which arranges every pair and only then picks one. It
+// asks the full check about each foot that it widens a gap by, and shares no other code with the
+// search.
+import json
+import random { Rng }
+import ./check { Problem }
+import ./layout { Layout, Sign }
+import ./model { random_case }
+import ./suggest { Step }
+import ./tables { Row, Tables }
+
+type Answer = found(Layout) | overloaded | no_pair(List<Text>)
+
+fn answer(site: Layout, agency: Tables, step: Step) -> Answer {
+  match suggest.find(site, agency, step) {
+    :found(found, _) => :found(found)
+    :overloaded => :overloaded
+    :no_pair(names) => :no_pair(names.map(name => "{name}"))
+  }
+}
+
+// An approach is given by its place in the report.
+fn problems(site: Layout, agency: Tables, approach: Size) -> List<Problem> {
+  check.run(site, agency).checked[approach].problems
+}
+
+fn is_about_signs(problem: Problem) -> Bool {
+  problem is :no_warning | :sign(_) | :late_warning(_, _)
+}
+
+// The approach's own row, the station of its stop, and what going back a foot adds to a station.
+fn own_road(site: Layout, agency: Tables, approach: Size) -> (Row, Int, Int) {
+  if approach == 0 {
+    return (agency.row(:main_road, site.up.mph), site.up.flagger, -1)
+  }
+
+  if approach == 1 {
+    return (agency.row(:main_road, site.down.mph), site.down.flagger, 1)
+  }
+
+  road = site.side_roads[approach - 2]
+  match road.flagger {
+    some(flagger) => (agency.row(:side_road_inside, road.mph), flagger, 1)
+    none => (agency.row(:side_road_outside, road.mph), 0, 1)
+  }
+}
+
+fn set_series(edit site: Layout, agency: Tables, approach: Size, gaps: [Int]) {
+  (row, stop, back) = own_road(site, agency, approach)
+  edit signs = match approach {
+    0 => site.up.signs
+    1 => site.down.signs
+    else => site.side_roads[approach - 2].signs
+  }
+
+  signs.retain(sign => not row.signs.any(spacing => spacing.sign == sign.sign))
+  var feet = gaps.sum()
+  for rank, spacing in row.signs {
+    signs.push(Sign { at: stop + back * feet, sign: spacing.sign })
+    feet -= gaps[rank]
+  }
+}
+
+fn settle(edit site: Layout, agency: Tables, approach: Size) {
+  if not problems(site, agency, approach).any(is_about_signs) { return }
+
+  (row, _, _) = own_road(site, agency, approach)
+  warning = (row.warning_sign else row.signs[0].sign).trim().upper_ascii()
+  var gaps = row.signs.map(spacing => Int(spacing.min_ft))
+  var rank = row.signs.find_where(spacing => spacing.sign == warning) else panic("it's listed")
+  set_series(edit site, agency, approach, gaps)
+  while rank < gaps.size and problems(site, agency, approach).any(is_about_signs) {
+    if row.signs[rank].max_ft == gaps[rank] { rank += 1 } else { gaps[rank] += 1 }
+    set_series(edit site, agency, approach, gaps)
+  }
+}
+
+// Returns none for a pair that's skipped.
+fn arranged(take site: Layout, agency: Tables, up_ft: Int, down_ft: Int) -> Layout? {
+  site.up.flagger -= up_ft
+  site.down.flagger += down_ft
+  for edit road in site.side_roads {
+    if not (site.up.flagger <= road.junction <= site.down.flagger) { continue }
+    if not agency.side_road_inside.any(row => row.mph == road.mph) { return none }
+    road.flagger = road.flagger else 0
+  }
+
+  for approach in 0..2 + site.side_roads.size { settle(edit site, agency, approach) }
+  site
+}
+
+fn moves(site: Layout, flagger: Int, back: Int, step: Step) -> List<Int> {
+  var found: List<Int> = [0]
+  for feet in 1..300 {
+    station = flagger + back * feet
+    is_on_profile = site.profile.any(point => point.0 <= station)
+      and site.profile.any(point => point.0 >= station)
+    if feet % step == 0 and is_on_profile { found.push(feet) }
+  }
+
+  found
+}
+
+fn model_answer(site: Layout, agency: Tables, step: Step) -> Answer {
+  given = check.run(site, agency)
+  if given.passes() { return :found(site) }
+  if given.flow.cycle_seconds is none { return :overloaded }
+
+  var passing = List<(Int, Int, Layout)>()
+  var never_passed = given.checked.map(one => "{one.approach.name}")
+  for up_ft in moves(site, site.up.flagger, -1, step) {
+    for down_ft in moves(site, site.down.flagger, 1, step) {
+      trial = arranged(site, agency, up_ft, down_ft) else continue
+      outcome = check.run(trial, agency)
+      if outcome.passes() { passing.push((up_ft + down_ft, up_ft, trial)) }
+      for one in outcome.checked {
+        if one.problems.is_empty() { never_passed.retain(name => name != one.approach.name) }
+      }
+    }
+  }
+
+  best = passing.min_by(pair => (pair.0, pair.1)) else return :no_pair(never_passed)
+  :found(best.2)
+}
+
+// Each approach gets a name of its own, and some speeds lose their row for inside the zone.
+fn random_search(edit rng: Rng) -> (Layout, Tables, Step) {
+  var (site, agency) = random_case(edit rng)
+  (site.up.name, site.down.name) = ("Up", "Down")
+  for index, edit road in site.side_roads { road.name = "Side {index}" }
+
+  // With a quicker zone and a longer cycle, fewer pairs are overloaded.
+  if rng.below(3) > 0 {
+    site.zone_mph += 30
+    agency.queues.longest_cycle_seconds += 60
+  }
+
+  if rng.below(4) == 0 {
+    inside = site.side_roads.filter(road => site.heading_from(road) is none)
+    agency.side_road_inside =
+      agency.side_road_inside.filter(row => inside.any(road => road.mph == row.mph))
+  }
+
+  (site, agency, 10 + rng.below(15))
+}
+
+test "the suggestion is the model's, and passes once it's written and read back" (seed: u64) {
+  var rng = random.new(seed)
+  for _ in 0..10 {
+    (site, agency, step) = random_search(edit rng)
+    expected = model_answer(site, agency, step)
+    expect answer(site, agency, step) == expected
+    if expected is :found(found) {
+      expect check.run(json.decode_strict<Layout>(found.file_text()), agency).passes()
+    }
+  }
+}
+
+test "the random searches end in every way" {
+  var rng = random.new(1), ends = Set<Text>()
+  for _ in 0..600 {
+    (site, agency, step) = random_search(edit rng)
+    ends.add(match answer(site, agency, step) {
+      :found(found) =>
+        "{found.up.flagger < site.up.flagger} {found.down.flagger > site.down.flagger}"
+      :overloaded => "overloaded"
+      :no_pair(names) => if names.is_empty() { "nobody named" } else { "some named" }
+    })
+  }
+
+  moved: List<Text> = ["false false", "true false", "false true", "true true"]
+  expect ends == Set.of(moved + ["overloaded", "nobody named", "some named"])
+}
