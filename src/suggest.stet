@@ -4,6 +4,7 @@ import ./layout { Layout }
 import ./pairs
 import ./profile { Heading }
 import ./queues
+import ./recheck { Checker }
 import ./tables { Tables }
 import ./units { Name, Station }
 
@@ -26,9 +27,7 @@ fn stations(site: Layout, heading: Heading, step: Step) -> List<Station> {
   found
 }
 
-fn outcome_of(trial: Layout, agency: Tables) -> Outcome {
-  check.run(trial, agency) catch _ { panic("an arranged layout has every row that it needs") }
-}
+fn never_refused() -> never { panic("an arrangement of a checked layout is never refused") }
 
 // The layout has to be one that check.run gives a verdict on.
 pub fn find(site: Layout, agency: Tables, step: Step) -> Suggestion {
@@ -36,6 +35,7 @@ pub fn find(site: Layout, agency: Tables, step: Step) -> Suggestion {
 
   names = [site.up.name, site.down.name] + site.side_roads.map(road => road.name)
   var best: Layout? = none, has_passed = List.filled(names.size, false)
+  var checker = Checker(site, agency)
   downs = stations(site, :down, step)
   for up in stations(site, :up, step) {
     for down in downs {
@@ -44,7 +44,7 @@ pub fn find(site: Layout, agency: Tables, step: Step) -> Suggestion {
 
       // A longer zone would only lose more time, and cover more junctions.
       trial = pairs.arrange(site, agency, up, down) else break
-      verdicts = outcome_of(trial, agency).checked.map(one => one.problems.is_empty())
+      verdicts = checker.verdicts(trial, agency) catch _ { never_refused() }
       for index, passes in verdicts {
         if passes { has_passed[index] = true }
       }
@@ -53,7 +53,10 @@ pub fn find(site: Layout, agency: Tables, step: Step) -> Suggestion {
     }
   }
 
-  if best is some(found) { return :found(found, outcome_of(found, agency)) }
+  if best is some(found) {
+    return :found(found, check.run(found, agency) catch _ { never_refused() })
+  }
+
   var never_passed = List<Name>()
   for index, name in names {
     if not has_passed[index] { never_passed.push(name) }
