@@ -38,11 +38,13 @@ pub fn find(site: Layout, agency: Tables, step: Step) -> Suggestion {
   var checker = Checker(site, agency)
   downs = stations(site, :down, step)
   for up in stations(site, :up, step) {
+    // Once the lane is overloaded or a row is missing, it stays so for every longer zone.
+    if pairs.arrange(site, agency, up, site.down.flagger) is none { break }
+
     for down in downs {
       // The least total move makes the shortest zone. On a tie, the earlier `up` has moved less.
       if best is some(shortest) and down - up >= shortest.zone_ft() { break }
 
-      // A longer zone would only lose more time, and cover more junctions.
       trial = pairs.arrange(site, agency, up, down) else break
       verdicts = checker.verdicts(trial, agency) catch _ { never_refused() }
       for index, passes in verdicts {
