@@ -23,7 +23,7 @@ spec fn passes_above(view: View, height: Height, target: Int, point: Int, driver
   (view.ground[point] - top) * (driver - target) < (eye - top) * (point - target)
 }
 
-spec fn sees(view: View, height: Height, target: Int, driver: Int) -> Bool {
+pub spec fn sees(view: View, height: Height, target: Int, driver: Int) -> Bool {
   every point in target + 1..driver { passes_above(view, height, target, point, driver) }
 }
 
@@ -39,6 +39,11 @@ pub fn View.block(self, height: Height, target: Size) -> Block? {
   require target < @ground.size
 
   claim (result is none) == is_visible(self, height, target)
+  claim if result is some(block) {
+    target < block.driver < @ground.size
+      and not sees(self, height, target, block.driver)
+      and every driver in target + 1..block.driver { sees(self, height, target, driver) }
+  }
 
   if target == @ground.size - 1 { return none }  // There's no road left for a driver to be on.
 

@@ -1,6 +1,9 @@
 // Remembers one road's sight lines. What hides a vehicle at a station doesn't depend on where the
 // flagger stands, so a search traces each station once, however many queues cover it.
-import ./profile { Level, Profile, Ruler }
+part proofs/shifts
+
+import ./profile { Heading, Profile, Ruler }
+import ./safety { Drive }
 import ./sight { View }
 import ./stops { Stop }
 import ./tables { Heights }
@@ -17,6 +20,10 @@ pub type Sightlines {
   sight_ft: Feet = 1,
   traced: List<Blind> = [],  // for each foot before the ruler's end, as far as has been needed
 }
+  // What's remembered is what the survey shows.
+  claim every feet, blind in @traced {
+    is_traced(blind, @points, @ruler, @heights, @sight_ft, feet)
+  }
 
 pub fn Sightlines.new(points: Profile, ruler: Ruler, heights: Heights) -> Sightlines {
   Sightlines { points, ruler, heights }
@@ -26,6 +33,16 @@ pub fn Sightlines.new(points: Profile, ruler: Ruler, heights: Heights) -> Sightl
 // queue, or who is off the survey. Drivers who join the road nearer than that have a clear view.
 pub fn Sightlines.nearest_blind_ft(edit self, stop: Stop, has_flagger: Bool) -> Int? {
   require stop.ruler.heading == @ruler.heading, @ruler.feet_before(stop.ruler.end) >= 0
+
+  claim identical(@points, old @points) and @ruler == old @ruler and @heights == old @heights
+  claim is_nearest_blind(
+    result,
+    Drive { profile: @points, ruler: stop.ruler, row: stop.row, heights: @heights },
+    max(stop.queue_ft, 0),
+    has_flagger,
+  )
+
+  spec drive = Drive { profile: @points, ruler: stop.ruler, row: stop.row, heights: @heights }
 
   // A side road's row changes when the zone reaches it. The longer view does for both.
   sight_ft = stop.row.sight_ft
@@ -37,8 +54,13 @@ pub fn Sightlines.nearest_blind_ft(edit self, stop: Stop, has_flagger: Bool) -> 
   moved_ft = @ruler.feet_before(stop.ruler.end)
   var nearest: Int? = none
   for target in 0..max(stop.queue_ft, 0) + 1 {
+    invariant identical(@points, old @points) and @ruler == old @ruler and @heights == old @heights
+    invariant @sight_ft >= sight_ft
+    invariant is_nearest_so_far(nearest, drive, target, has_flagger)
+
     if nearest is some(feet) and feet <= target { break }
     blind = @blind_at(moved_ft + target)
+    proof holds_from_any_stop(blind, @ruler, @sight_ft, moved_ft, drive, target)
     blind_ft = if has_flagger and target == 0 {
       min(blind.vehicle_ft, blind.flagger_ft)
     } else {
@@ -54,6 +76,10 @@ pub fn Sightlines.nearest_blind_ft(edit self, stop: Stop, has_flagger: Bool) -> 
 }
 
 fn Sightlines.blind_at(edit self, feet: Size) -> Blind {
+  claim identical(@points, old @points) and @ruler == old @ruler and @heights == old @heights
+  claim @sight_ft == old @sight_ft
+  claim is_traced(result, @points, @ruler, @heights, @sight_ft, feet)
+
   while @traced.size <= feet {
     @traced.push(trace_from(@points, @ruler, @heights, @sight_ft, @traced.size))
   }
@@ -68,6 +94,8 @@ fn trace_from(
   sight_ft: Feet,
   feet: Size,
 ) -> Blind {
+  claim is_traced(result, points, ruler, heights, sight_ft, feet)
+
   end = Station.of(ruler.station(feet)) else return Blind { vehicle_ft: 0, flagger_ft: 0 }
   ground = profile.ground(points, Ruler { ..ruler, end }, sight_ft)
   view = View { ground, eye_height: heights.eye_ft, sight_ft }
@@ -78,6 +106,15 @@ fn trace_from(
 }
 
 fn blind_ft(view: View, height: Height) -> Int {
+  claim 0 <= result <= view.ground.size
+  claim if view.ground.size <= view.sight_ft + 1 {
+    every driver in 1..result { sight.sees(view, height, 0, driver) }
+  }
+
+  claim if result < view.ground.size <= view.sight_ft + 1 {
+    result > 0 and not sight.sees(view, height, 0, result)
+  }
+
   if view.ground.is_empty() { return 0 }
   view.block(height, 0)?.driver else view.ground.size
 }
