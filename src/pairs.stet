@@ -1,5 +1,6 @@
 // Arranges a layout around one pair of stations for the main road's flaggers.
 import ./layout { Layout, Sign }
+import ./promises
 import ./queues
 import ./series
 import ./stops { Stop }
@@ -10,6 +11,10 @@ import ./units { Station }
 pub fn arrange(site: Layout, agency: Tables, up: Station, down: Station) -> Layout? {
   require up <= site.up.flagger, site.down.flagger <= down
 
+  claim if result is some(trial) {
+    promises.is_rearranged(site, trial) and trial.up.flagger == up and trial.down.flagger == down
+  }
+
   var trial = with_flaggers(site, up, down)
   cycle = try queues.flow(trial, agency.queues).cycle_seconds
   settle_signs(edit trial, agency, cycle) catch NoRow(_) { return none }
@@ -18,6 +23,9 @@ pub fn arrange(site: Layout, agency: Tables, up: Station, down: Station) -> Layo
 
 fn with_flaggers(take site: Layout, up: Station, down: Station) -> Layout {
   require up <= site.up.flagger, site.down.flagger <= down
+
+  claim promises.is_rearranged(old site, result)
+  claim result.up.flagger == up and result.down.flagger == down
 
   site.up.flagger = up
   site.down.flagger = down
@@ -28,8 +36,17 @@ fn with_flaggers(take site: Layout, up: Station, down: Station) -> Layout {
   site
 }
 
+spec fn has_only_new_signs(before: Layout, after: Layout) -> Bool {
+  promises.is_rearranged(before, after)
+    and after.up.flagger == before.up.flagger
+    and after.down.flagger == before.down.flagger
+    and every index, road in before.side_roads { after.side_roads[index].flagger == road.flagger }
+}
+
 // The main road goes first, since its signs may serve a side road.
 fn settle_signs(edit trial: Layout, agency: Tables, cycle: CycleSeconds) {
+  claim has_only_new_signs(old trial, trial)
+
   up = stops.on_main_road(trial, agency, cycle, :up)
   if not up.is_warned_by(trial.up.signs) { renew(edit trial.up.signs, up) }
 
@@ -37,6 +54,8 @@ fn settle_signs(edit trial: Layout, agency: Tables, cycle: CycleSeconds) {
   if not down.is_warned_by(trial.down.signs) { renew(edit trial.down.signs, down) }
 
   for index in 0..trial.side_roads.size {
+    invariant has_only_new_signs(old trial, trial)
+
     stop = stops.on_side_road(trial, agency, cycle, trial.side_roads[index])
     if not stop.is_side_road_warned(trial, agency, cycle, trial.side_roads[index]) {
       renew(edit trial.side_roads[index].signs, stop)

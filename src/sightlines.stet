@@ -25,7 +25,22 @@ pub type Sightlines {
     is_traced(blind, @points, @ruler, @heights, @sight_ft, feet)
   }
 
+// These are the sight lines of this ground, and reach a stop at the end of this ruler.
+pub spec fn Sightlines.is_for(self, points: Profile, ruler: Ruler, heights: Heights) -> Bool {
+  identical(@points, points)
+    and @heights == heights
+    and @ruler.heading == ruler.heading
+    and if ruler.heading == :up { ruler.end <= @ruler.end } else { ruler.end >= @ruler.end }
+}
+
+// They differ only in how much has been traced.
+pub spec fn Sightlines.is_like(self, other: Sightlines) -> Bool {
+  identical(@points, other.points) and @ruler == other.ruler and @heights == other.heights
+}
+
 pub fn Sightlines.new(points: Profile, ruler: Ruler, heights: Heights) -> Sightlines {
+  claim result.is_for(points, ruler, heights)
+
   Sightlines { points, ruler, heights }
 }
 
@@ -34,7 +49,7 @@ pub fn Sightlines.new(points: Profile, ruler: Ruler, heights: Heights) -> Sightl
 pub fn Sightlines.nearest_blind_ft(edit self, stop: Stop, has_flagger: Bool) -> Int? {
   require stop.ruler.heading == @ruler.heading, @ruler.feet_before(stop.ruler.end) >= 0
 
-  claim identical(@points, old @points) and @ruler == old @ruler and @heights == old @heights
+  claim @is_like(old self)
   claim is_nearest_blind(
     result,
     Drive { profile: @points, ruler: stop.ruler, row: stop.row, heights: @heights },
@@ -54,7 +69,7 @@ pub fn Sightlines.nearest_blind_ft(edit self, stop: Stop, has_flagger: Bool) -> 
   moved_ft = @ruler.feet_before(stop.ruler.end)
   var nearest: Int? = none
   for target in 0..max(stop.queue_ft, 0) + 1 {
-    invariant identical(@points, old @points) and @ruler == old @ruler and @heights == old @heights
+    invariant @is_like(old self)
     invariant @sight_ft >= sight_ft
     invariant is_nearest_so_far(nearest, drive, target, has_flagger)
 
@@ -76,7 +91,7 @@ pub fn Sightlines.nearest_blind_ft(edit self, stop: Stop, has_flagger: Bool) -> 
 }
 
 fn Sightlines.blind_at(edit self, feet: Size) -> Blind {
-  claim identical(@points, old @points) and @ruler == old @ruler and @heights == old @heights
+  claim @is_like(old self)
   claim @sight_ft == old @sight_ft
   claim is_traced(result, @points, @ruler, @heights, @sight_ft, feet)
 

@@ -11,6 +11,11 @@ import ./tables { CycleSeconds, Row, Tables }
 // before it, which is negative on a side road that the main road's queue doesn't reach.
 pub data Stop { row: Row, ruler: Ruler, queue_ft: Int }
 
+// The traffic that a side road outside the zone joins.
+pub spec fn joined_heading(site: Layout, road: SideRoad) -> Heading {
+  if safety.feeds(site, road, :up) { :up } else { :down }
+}
+
 pub spec fn Stop.is_on_main_road(
   self,
   site: Layout,
@@ -31,7 +36,7 @@ pub spec fn Stop.is_on_side_road(
   cycle: Int,
   road: SideRoad,
 ) -> Bool {
-  heading: Heading = if safety.feeds(site, road, :up) { :up } else { :down }
+  heading = joined_heading(site, road)
   main_ft = safety.queue_ft(safety.stopped_vph(site, heading), cycle, agency.queues)
   junction_ft = (road.junction - safety.direction(site, heading).flagger).abs()
   own_ft = safety.queue_ft(road.vph, cycle, agency.queues)
@@ -58,7 +63,7 @@ pub spec fn Stop.side_road_has_warning(
   own = @counts(road.signs)
   if @queue_ft >= 0 or not own.is_empty() { return @has_warning(own) }
 
-  heading: Heading = if safety.feeds(site, road, :up) { :up } else { :down }
+  heading = joined_heading(site, road)
   main = safety.main_drive(site, agency, heading) else return false
   junction_ft = (road.junction - main.ruler.end).abs()
   main.is_warned(
