@@ -1,10 +1,13 @@
 // Arranges a layout around one pair of stations for the main road's flaggers.
-import ./layout { Layout, Sign }
+part proofs/widening
+
+import ./layout { Layout, SideRoad, Sign }
 import ./promises
 import ./queues
+import ./safety
 import ./series
 import ./stops { Stop }
-import ./tables { CycleSeconds, NoRow, Tables }
+import ./tables { CycleSeconds, NoRow, QueueRules, Tables }
 import ./units { Station }
 
 // Returns none if the lane would be overloaded, or a side road would have no row.
@@ -15,7 +18,12 @@ pub fn arrange(site: Layout, agency: Tables, up: Station, down: Station) -> Layo
     promises.is_rearranged(site, trial) and trial.up.flagger == up and trial.down.flagger == down
   }
 
+  claim if result is none and safety.has_every_row(site, agency) {
+    promises.is_hopeless(site, agency, up, down)
+  }
+
   var trial = with_flaggers(site, up, down)
+  proof widening_mends_nothing(site, trial, agency, queues.flow(trial, agency.queues).cycle_seconds)
   cycle = try queues.flow(trial, agency.queues).cycle_seconds
   settle_signs(edit trial, agency, cycle) catch NoRow(_) { return none }
   trial
@@ -46,6 +54,7 @@ spec fn has_only_new_signs(before: Layout, after: Layout) -> Bool {
 // The main road goes first, since its signs may serve a side road.
 fn settle_signs(edit trial: Layout, agency: Tables, cycle: CycleSeconds) {
   claim has_only_new_signs(old trial, trial)
+  claim if safety.has_every_row(old trial, agency) { succeeds }
 
   up = stops.on_main_road(trial, agency, cycle, :up)
   if not up.is_warned_by(trial.up.signs) { renew(edit trial.up.signs, up) }

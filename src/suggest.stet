@@ -6,6 +6,7 @@ import ./profile { Heading }
 import ./promises
 import ./queues
 import ./recheck { Checker }
+import ./safety
 import ./tables { Tables }
 import ./units { Name, Station }
 
@@ -14,15 +15,37 @@ pub type Step = Int where 10 <= it <= 1000
 
 pub type Suggestion = found(Layout, Outcome) | overloaded | no_pair(never_passed: List<Name>)
 
+spec fn is_nearest_first(stations: [Station], heading: Heading) -> Bool {
+  every near in 0..stations.size {
+    every far in near + 1..stations.size {
+      if heading == :up { stations[far] < stations[near] } else { stations[far] > stations[near] }
+    }
+  }
+}
+
 // Where this flagger may stand, nearest first.
 fn stations(site: Layout, heading: Heading, step: Step) -> List<Station> {
   claim every station in result { promises.may_stand(site, heading, step, station) }
+  claim every station: Station {
+    if promises.may_stand(site, heading, step, station) { result.has(station) }
+  }
+
+  claim is_nearest_first(result, heading)
 
   ruler = site.ruler(heading)
   (first, last) = (site.profile[0].0, site.profile[site.profile.size - 1].0)
   farthest_ft = max(ruler.feet_before(first), ruler.feet_before(last))
   var found: List<Station> = [ruler.end]
   for steps in 1..farthest_ft / step + 1 {
+    invariant is_nearest_first(found, heading)
+    invariant every station in found { ruler.feet_before(station) < steps * step }
+    invariant every station: Station {
+      if promises.may_stand(site, heading, step, station)
+          and ruler.feet_before(station) < steps * step {
+        found.has(station)
+      }
+    }
+
     station = ruler.station(steps * step)
     if first <= station <= last { found.push(station) }
   }
@@ -39,34 +62,106 @@ spec fn is_suggestible(site: Layout, agency: Tables, step: Int, found: Layout) -
     and promises.may_stand(site, :down, step, found.down.flagger)
 }
 
-// The layout has to be one that check.run gives a verdict on.
+// The layout that the rules give for this pair passes.
+spec fn passes_at(site: Layout, agency: Tables, up: Station, down: Station) -> Bool {
+  opaque
+
+  up <= site.up.flagger
+    and site.down.flagger <= down
+    and pairs.arrange(site, agency, up, down) is some(trial)
+    and promises.passes(trial, agency)
+}
+
+// This layout's flaggers have moved less in all than that pair's, or as far but with `up` no
+// farther.
+spec fn is_no_worse(found: Layout, up: Int, down: Int) -> Bool {
+  zone_ft = found.down.flagger - found.up.flagger
+  zone_ft < down - up or (zone_ft == down - up and found.up.flagger >= up)
+}
+
+spec fn is_settled(
+  site: Layout,
+  agency: Tables,
+  best: Layout?,
+  up: Station,
+  down: Station,
+) -> Bool {
+  not passes_at(site, agency, up, down) or (best is some(found) and is_no_worse(found, up, down))
+}
+
+proof fn nothing_farther_passes(site: Layout, agency: Tables, up: Int, down: Int) {
+  require promises.is_hopeless(site, agency, up, down)
+
+  claim every far_up: Station, far_down: Station {
+    if far_up <= up and down <= far_down { not passes_at(site, agency, far_up, far_down) }
+  }
+}
+
 pub fn find(site: Layout, agency: Tables, step: Step) -> Suggestion {
+  proved require safety.has_every_row(site, agency)
+
   // A suggestion passes, keeps the whole zone, and changes nothing but flaggers and signs.
   claim if result is :found(found, outcome) {
     is_suggestible(site, agency, step, found) and outcome.passes()
   }
 
-  if queues.flow(site, agency.queues).cycle_seconds is none { return :overloaded }
+  // If any pair passes, there's a suggestion, and no such pair is better.
+  claim every up: Station, down: Station {
+    if promises.may_stand(site, :up, step, up)
+        and promises.may_stand(site, :down, step, down)
+        and passes_at(site, agency, up, down) {
+      result is :found(found, _) and is_no_worse(found, up, down)
+    }
+  }
+
+  claim (result is :overloaded) == safety.is_cycle(site, agency.queues, none)
+
+  if queues.flow(site, agency.queues).cycle_seconds is none {
+    proof pairs.widening_mends_nothing(site, site, agency, none)
+    proof nothing_farther_passes(site, agency, site.up.flagger, site.down.flagger)
+    return :overloaded
+  }
 
   names = [site.up.name, site.down.name] + site.side_roads.map(road => road.name)
   var best: Layout? = none, has_passed = List.filled(names.size, false)
   var checker = Checker(site, agency)
-  downs = stations(site, :down, step)
-  for up in stations(site, :up, step) {
+  (ups, downs) = (stations(site, :up, step), stations(site, :down, step))
+  for row, up in ups {
+    invariant if best is some(found) {
+      every far in row..ups.size { found.up.flagger >= ups[far] }
+    }
+
+    invariant every near in 0..row {
+      every down in downs { is_settled(site, agency, best, ups[near], down) }
+    }
+
     invariant checker.is_for(site, agency)
     invariant if best is some(found) { is_suggestible(site, agency, step, found) }
 
     // Once the lane is overloaded or a row is missing, it stays so for every longer zone.
-    if pairs.arrange(site, agency, up, site.down.flagger) is none { break }
+    if pairs.arrange(site, agency, up, site.down.flagger) is none {
+      proof nothing_farther_passes(site, agency, up, site.down.flagger)
+      break
+    }
 
-    for down in downs {
+    for column, down in downs {
+      invariant if best is some(found) { found.up.flagger >= up }
+      invariant every near in 0..row {
+        every other in downs { is_settled(site, agency, best, ups[near], other) }
+      }
+
+      invariant every near in 0..column { is_settled(site, agency, best, up, downs[near]) }
       invariant checker.is_for(site, agency)
       invariant if best is some(found) { is_suggestible(site, agency, step, found) }
 
       // The least total move makes the shortest zone. On a tie, the earlier `up` has moved less.
       if best is some(shortest) and down - up >= shortest.zone_ft() { break }
 
-      trial = pairs.arrange(site, agency, up, down) else break
+      trial = pairs.arrange(site, agency, up, down) else {
+        proof nothing_farther_passes(site, agency, up, down)
+        break
+      }
+
       verdicts = checker.verdicts(trial, agency) catch _ { never_refused() }
       for index, passes in verdicts {
         if passes { has_passed[index] = true }
