@@ -17,7 +17,18 @@ pub data Layout {
 pub Layout is Json { is_saved = true }
 
 // The layout as a file that people can edit.
-pub fn Layout.file_text(self) -> Text { json.pretty(json.encode(self)) + "\n" }
+pub fn Layout.file_text(self) -> Text {
+  claim json.value_of(result) == json.value_of(json.encode(self))
+
+  json.pretty(json.encode(self)) + "\n"
+}
+
+// Nothing is lost or changed in the file. That the strict reader accepts it is only tested.
+pub proof fn a_file_reads_back(site: Layout) {
+  claim if site.file_text() returns text and json.decode_strict<Layout>(text) returns loaded {
+    identical(loaded, site)
+  }
+}
 
 // One direction of the main road. Its count leaves out what the side roads add.
 pub data Direction { name: Name, mph: Mph, vph: Vph, flagger: Station, signs: List<Sign> = [] }

@@ -68,7 +68,24 @@ fn run(options: Options) -> Exit {
       (any load<Layout>(file) returned loaded { file == options.layout and loaded == site })
         and (any load<Tables>(file) returned loaded { file == options.tables and loaded == agency })
         and result == if outcome.passes() { :passed } else { :failed }
-        and if options.step is none { io.printed() == report.text(site.name, outcome).bytes }
+        and match options.step {
+          none => io.printed() == report.text(site.name, outcome).bytes
+          some(step) => any suggest.find(given, used, by_ft) returned suggestion {
+            given == site
+              and used == agency
+              and by_ft == step
+              and io.printed()
+                == report.text(site.name, outcome).bytes + report.advice(site, suggestion).bytes
+          }
+        }
+    }
+  }
+
+  // All that's ever written is the suggested layout, and only under a name that's free.
+  claim never uses files except [files.read, io.save_new]
+  claim before io.save_new(_, contents, _) {
+    any suggest.find(_, _, _) returned suggestion {
+      suggestion is :found(found, _) and contents == found.file_text().bytes
     }
   }
 

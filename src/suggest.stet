@@ -182,3 +182,11 @@ pub fn find(site: Layout, agency: Tables, step: Step) -> Suggestion {
 
   :no_pair(never_passed)
 }
+
+// If a layout is said to pass, the check neither refuses it nor fails it.
+pub proof fn the_check_agrees(site: Layout, agency: Tables) {
+  require promises.passes(site, agency)
+
+  claim safety.has_every_row(site, agency) and safety.has_no_stray_flagger(site)
+  claim if check.run(site, agency) returns outcome { outcome.passes() }
+}
