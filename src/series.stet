@@ -2,11 +2,20 @@
 import unicode
 import ./layout { Sign }
 import ./profile { Ruler }
-import ./tables { Row }
+import ./safety
+import ./tables { Row, Spacing }
 import ./units { Station }
+
+spec fn is_warning_rank(row: Row, rank: Int) -> Bool {
+  0 <= rank < row.signs.size
+    and safety.warns_of_queue(row, rank)
+    and every earlier in 0..rank { not safety.warns_of_queue(row, earlier) }
+}
 
 // The index of the sign that warns of the queue.
 fn warning_rank(row: Row) -> Size {
+  claim is_warning_rank(row, result)
+
   for rank in 0..row.signs.size {
     if row.warns_of_queue(rank) { return rank }
   }
@@ -14,13 +23,55 @@ fn warning_rank(row: Row) -> Size {
   panic("tables with an unknown warning sign are refused")
 }
 
+// Each gap is within its limits. One is only widened if it comes after the warning sign, and those
+// between are at their widest.
+spec fn are_widened_in_turn(gaps_ft: [Int], series: [Spacing], warning: Int) -> Bool {
+  gaps_ft.size <= series.size and every rank, gap_ft in gaps_ft {
+    series[rank].min_ft <= gap_ft <= (series[rank].max_ft else gap_ft)
+      and if gap_ft > series[rank].min_ft {
+        rank >= warning and are_widest(gaps_ft[..rank], series, warning)
+      }
+  }
+}
+
+spec fn are_widest(gaps_ft: [Int], series: [Spacing], warning: Int) -> Bool {
+  every rank, gap_ft in gaps_ft {
+    if rank >= warning { series.get(rank)?.max_ft == gap_ft }
+  }
+}
+
 // The gap after each of the row's signs, for a queue that ends `queue_ft` before the stop. Returns
 // none if even the widest gaps leave too little warning.
 fn gaps(row: Row, queue_ft: Int) -> List<Int>? {
+  spec first = warning_rank(row)
+  spec needed_ft = queue_ft + row.warning_ft
+
+  // The gaps widen by just enough, and it only gives up if the widest are too short.
+  claim match result {
+    some(gaps_ft) => gaps_ft.size == row.signs.size
+      and are_widened_in_turn(gaps_ft, row.signs, first)
+      and gaps_ft[first..].sum()
+        == max(needed_ft, row.signs[first..].sum(spacing => spacing.min_ft))
+    none => row.signs[first..].all(spacing => spacing.max_ft is not none)
+      and row.signs[first..].sum(spacing => spacing.max_ft else 0) < needed_ft
+  }
+
   warning = warning_rank(row)
   closest_ft = row.signs[warning..].sum(spacing => spacing.min_ft)
   var lacking_ft = max(queue_ft + row.warning_ft - closest_ft, 0), widened = List<Int>()
   for rank, spacing in row.signs {
+    invariant widened.size == rank and lacking_ft >= 0
+    invariant are_widened_in_turn(widened, row.signs, warning)
+    invariant if lacking_ft > 0 { are_widest(widened, row.signs, warning) }
+    invariant widened[min(warning, rank)..].sum()
+        + row.signs[max(warning, rank)..].sum(rest => rest.min_ft)
+        + lacking_ft
+      == max(needed_ft, closest_ft)
+    invariant if lacking_ft > 0 {
+      widened[min(warning, rank)..].sum()
+        == row.signs[min(warning, rank)..rank].sum(done => done.max_ft else 0)
+    }
+
     wanted_ft = spacing.min_ft + if rank < warning { 0 } else { lacking_ft }
     gap_ft = min(wanted_ft, spacing.max_ft else wanted_ft)
     lacking_ft -= gap_ft - spacing.min_ft
