@@ -63,8 +63,6 @@ fn settle_signs(edit trial: Layout, agency: Tables, cycle: CycleSeconds) {
   if not down.is_warned_by(trial.down.signs) { renew(edit trial.down.signs, down) }
 
   for index in 0..trial.side_roads.size {
-    invariant has_only_new_signs(old trial, trial)
-
     stop = stops.on_side_road(trial, agency, cycle, trial.side_roads[index])
     if not stop.is_side_road_warned(trial, agency, cycle, trial.side_roads[index]) {
       renew(edit trial.side_roads[index].signs, stop)

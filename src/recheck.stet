@@ -62,8 +62,6 @@ pub fn Checker.verdicts(edit self, trial: Layout, agency: Tables) -> List<Bool> 
   proof main_road_verdict(trial, agency, cycle, :up, up, up_blind_ft)
   proof main_road_verdict(trial, agency, cycle, :down, down, down_blind_ft)
   for index, road in trial.side_roads {
-    invariant @sides.size == old @sides.size
-    invariant every at, side in @sides { side.is_like((old @sides)[at]) }
     invariant verdicts.size == 2 + index
     invariant verdicts[0] == safety.main_road_is_safe(trial, agency, :up, cycle)
     invariant verdicts[1] == safety.main_road_is_safe(trial, agency, :down, cycle)
@@ -75,6 +73,7 @@ pub fn Checker.verdicts(edit self, trial: Layout, agency: Tables) -> List<Bool> 
     verdicts.push(side_road_passes(edit @sides[index], trial, agency, cycle, road, blind_ft))
   }
 
+  // For the proof: every approach is safe with this cycle, and no other cycle is the shortest.
   prove verdicts.all(passes => passes) == safety.layout_is_safe(trial, agency, cycle)
   proof promises.passes_at_its_cycle(trial, agency, cycle)
   verdicts

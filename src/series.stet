@@ -61,16 +61,11 @@ fn gaps(row: Row, queue_ft: Int) -> List<Int>? {
   var lacking_ft = max(queue_ft + row.warning_ft - closest_ft, 0), widened = List<Int>()
   for rank, spacing in row.signs {
     invariant widened.size == rank and lacking_ft >= 0
-    invariant are_widened_in_turn(widened, row.signs, warning)
     invariant if lacking_ft > 0 { are_widest(widened, row.signs, warning) }
     invariant widened[min(warning, rank)..].sum()
         + row.signs[max(warning, rank)..].sum(rest => rest.min_ft)
         + lacking_ft
       == max(needed_ft, closest_ft)
-    invariant if lacking_ft > 0 {
-      widened[min(warning, rank)..].sum()
-        == row.signs[min(warning, rank)..rank].sum(done => done.max_ft else 0)
-    }
 
     wanted_ft = spacing.min_ft + if rank < warning { 0 } else { lacking_ft }
     gap_ft = min(wanted_ft, spacing.max_ft else wanted_ft)

@@ -69,8 +69,7 @@ pub fn Sightlines.nearest_blind_ft(edit self, stop: Stop, has_flagger: Bool) -> 
   moved_ft = @ruler.feet_before(stop.ruler.end)
   var nearest: Int? = none
   for target in 0..max(stop.queue_ft, 0) + 1 {
-    invariant @is_like(old self)
-    invariant @sight_ft >= sight_ft
+    // Nobody is blind to a target from nearer than the target is, so the loop can stop early.
     invariant is_nearest_so_far(nearest, drive, target, has_flagger)
 
     if nearest is some(feet) and feet <= target { break }

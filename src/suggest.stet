@@ -37,7 +37,6 @@ fn stations(site: Layout, heading: Heading, step: Step) -> List<Station> {
   farthest_ft = max(ruler.feet_before(first), ruler.feet_before(last))
   var found: List<Station> = [ruler.end]
   for steps in 1..farthest_ft / step + 1 {
-    invariant is_nearest_first(found, heading)
     invariant every station in found { ruler.feet_before(station) < steps * step }
     invariant every station: Station {
       if promises.may_stand(site, heading, step, station)

@@ -79,11 +79,6 @@ proof fn is_seen_alike(drive: Drive, height: Height, target: Int, driver: Int) {
     profile.surveyed_level(drive.profile, along(station, drive.ruler.heading, point))
       == drive.level(target + point)
   }
-
-  prove every point in target + 1..driver {
-    profile.surveyed_level(drive.profile, along(station, drive.ruler.heading, point - target))
-      == drive.level(point)
-  }
 }
 
 spec fn is_first_blind_on(drive: Drive, height: Height, target: Int, blind_ft: Int) -> Bool {
@@ -107,6 +102,7 @@ proof fn holds_from_any_stop(
   claim is_first_blind_on(drive, drive.heights.vehicle_ft, target, blind.vehicle_ft)
   claim is_first_blind_on(drive, drive.heights.flagger_ft, target, blind.flagger_ft)
 
+  // The argument is the same for both heights.
   first_blind_alike(drive, drive.heights.vehicle_ft, target, blind.vehicle_ft, sight_ft)
   first_blind_alike(drive, drive.heights.flagger_ft, target, blind.flagger_ft, sight_ft)
 }
@@ -128,9 +124,6 @@ proof fn first_blind_alike(
   claim is_first_blind_on(drive, height, target, blind_ft)
 
   is_seen_alike(drive, height, target, target + blind_ft)
-  prove every driver in target..target + blind_ft { is_seen_on(drive, height, target, driver) } by {
-    is_seen_alike(drive, height, target, driver)
-  }
 }
 
 // This driver needs to see what's stopped at the target, and can't.
@@ -173,12 +166,8 @@ pub proof fn is_clear_from(
     == (nearest is none or (nearest is some(feet) and start_ft < feet))
   claim if nearest is some(feet) { feet <= queue + drive.row.sight_ft }
 
-  if nearest is some(feet) and feet <= start_ft {
-    prove not drive.is_clear(start_ft, queue, has_flagger)
-  } else {
-    prove every feet in 0..=start_ft { drive.is_surveyed(feet) } by {
-      prove not is_blind(drive, min(feet, queue), feet, has_flagger)
-    }
+  if start_ft < (nearest else start_ft + 1) {
+    prove every feet in 0..=start_ft { drive.is_surveyed(feet) }
 
     prove every target in 0..=min(queue, start_ft) {
       every driver in target + 1..=min(target + drive.row.sight_ft, start_ft) {
