@@ -1,5 +1,5 @@
 import ./layout { SideRoad }
-import ./samples { flat_road, ridge_road, sample_tables, side_road }
+import ./samples { flat_road, ridge_road, sample_tables, series_at, side_road }
 
 fn zone(site: Layout, step: Step) -> (Station, Station)? {
   :found(layout, outcome) = find(site, sample_tables(), step) else return none
@@ -37,4 +37,18 @@ test "only the approaches that passed at no pair are named" {
   short = SideRoad { ..side_road(6000), name: "Short Lane", profile: [(0, 100.0), (154, 100.0)] }
   site.side_roads.push(short)
   expect find(site, sample_tables(), 200) is :no_pair(names) and names == ["Short Lane"]
+}
+
+// No sign of the lane's own is enough, and the first westbound one is beyond its junction. Moving
+// either flagger lengthens the queue, and so brings a new westbound series that serves it.
+test "on a tie, up moves less" {
+  var site = flat_road(), agency = sample_tables()
+  site.down.signs = series_at(5500, 4500, 4150)
+  site.side_roads.push(SideRoad { ..side_road(5400), vph: 0 })
+  agency.main_road[0].warning_sign = "ONE LANE ROAD AHEAD"
+  agency.side_road_outside[0].warning_ft = 5000
+  expect pairs.arrange(site, agency, 2900, 3800) is some(other)
+    and check.run(other, agency).passes()
+  expect find(site, agency, 100) is :found(found, _)
+    and (found.up.flagger, found.down.flagger) == (3000, 3900)
 }
