@@ -17,9 +17,39 @@ That layout fails, and its report begins:
 
 examples/ridge-road-mended.json moves the flagger in front of the hill, mends the rest, and passes.
 
-The exit code is 0 for a pass, 1 for a fail, 2 if the input couldn't be checked, and 3 if the report couldn't be written.
+The exit code is 0 for a pass, 1 for a fail, 2 if the input couldn't be checked, and 3 if the report or a saved layout couldn't be written.
 
 Only the road's height is traced. Bends, trees, fog and darkness aren't, so a pass doesn't replace a look at the site.
+
+## Suggestions
+    tmp/flagger examples/ridge-road.json --tables examples/tables.json --suggest 50 --save new.json
+
+`--suggest STEP` follows the report with the changes that make the layout pass, or says why there are none. STEP is whole feet, from 10 to 1000. The exit code is still the given layout's.
+
+    Suggestion: a zone from station 2400 to 3800, with a cycle of 275 s.
+    Eastbound: move the flagger back 600 ft, to station 2400.
+    Eastbound: set ROAD WORK AHEAD at station 815.
+    ...
+    Mill Lane: add a flagger at side station 0.
+
+`--save FILE` writes the suggested layout, for you to edit and check. It refuses a FILE that exists, and writes nothing if there's no suggestion.
+
+**Nobody has checked for room to stand at the suggested stations,** or for room to set a sign. One may be on a bridge, in a junction or where there's no shoulder.
+
+Each main flagger stays, or moves away from the zone by a multiple of STEP to a station on the profile. The passing pair with the least total move wins, and on a tie the one that moves `up` less. For each pair:
+- A junction that the zone now covers is inside it, and takes a turn. The pair is skipped if `side_road_inside` has no row for that road.
+- A side road inside the zone with no flagger gets one at side station 0.
+- The main road's signs are settled, and then the side roads'. An approach keeps its signs if there's no fault with them or with its queue's warning. Otherwise one of each sign in its own road's row replaces the old signs that the row names.
+- Each new gap starts at `min_ft`. If the queue needs more warning, the gap after the warning sign widens by just enough, up to its `max_ft`, then the next toward the stop, and so on.
+
+These are **never tried,** so a layout may exist that passes when there's no suggestion, or with less change:
+- moving a main flagger toward the work, between steps, or off the profile
+- moving a side road's flagger, or adding one anywhere but side station 0
+- any other spacing, a repeated sign, or moving signs that have no fault, even so that they'd serve a side road
+- taking down a side road's signs so that the main road's serve it
+- changing a speed, a count, a profile or the tables, or closing a side road.
+
+Three miles of survey with ten side roads take about a second at a step of 50, even when nothing passes. Halving the step can take four times as long.
 
 ## The layout
 Both files are JSON, so start from a copy of the examples. A *station* is a position along the road in whole feet: 24+50 is `2450`. Fields marked ? may be left out.
@@ -70,14 +100,17 @@ src/safety.stet says what a safe layout is, in terms of the two input files and 
 - **The refusals.** A layout goes unchecked exactly when one of its approach speeds has no row in the right table, a side road outside the zone has a flagger, or any row's `warning_sign` isn't one of its signs.
 - **The ground.** Each height is on the straight grade between two surveyed points, rounded down to 0.001 ft.
 - **The harms,** in src/harms.stet. In a layout that passes, neither the warning signs nor the survey run out before the back of a main road's queue, and nobody gets from a side road to the work without passing a warning sign. Only a sign that the tables name counts as one, and before a main road's queue it has to be the row's `warning_sign`, if it has one. Naming a `warning_sign` never turns a fail into a pass. On every road, no hill as high as both ends of the sight line stands between a driver who needs to stop and the flagger or any part of the queue on that road. Nor does one hide a vehicle waiting at a junction outside the zone. On a side road, all the ground under those sight lines was surveyed. The cycle has time for all its arrivals, every changeover and every drive from a flagger through the zone.
-- **The exit code.** A check only exits with 0 if the layout that was read passes against the tables that were read. The report that's printed comes from that same check.
+- **Suggestions,** in the terms of src/promises.stet. A suggested layout passes against the same tables, keeps the whole zone, and differs only in its main flaggers, its signs and any side flaggers added at side station 0. Every allowed pair of stations is accounted for: of the layouts that the program arranges for them, none with a smaller move passes, and "No suggestion" means that none passes at all. New gaps keep to their limits, widen in turn and by just enough, and are only given up on if the widest are too short. The rest of how a pair is arranged is only tested.
+- **Saving.** The only file that's written is the suggested layout, by a call that never replaces one. If that file is read back, it gives the very same layout.
+- **The exit code.** A check only exits with 0 if the layout that was read passes against the tables that were read. The report that's printed comes from that same check, and any suggestion from a search on those same files.
 
-The proofs cover the calls that return, and take the `unicode` library's word for whether two sign names match. They show that the program follows the method described here, and not that the method suits a real road (see its limits under Queues, and the open question in NOTES.md).
+The proofs cover the calls that return, and take the `unicode` library's word for whether two sign names match. They show that the program follows the method described here, and not that the method suits a real road (see its limits under Queues).
 
 Only tested:
 - Which problems a failing approach lists. A separate, slow model checks them on random layouts, speeds and tables: each fault of the signs, each hidden station of a queue, each unsurveyed station, the queue's length and the signs that aren't counted. The crest that's blamed is tested on examples.
+- How a pair is arranged: which roads get a flagger, which approaches get new signs, and the stations and names of those signs. Also which approaches fail at every pair, and that a saved file is accepted when it's read back. A second slow model, which tries every pair, checks these on random layouts.
 - A crest's sight distance, against the textbook formula.
 - Reading the files, including that no number has a default, on examples and damaged input.
-- The report's words, including its PASS or FAIL line, the road or sign that a refusal names, and which exit code a pass, a fail or an error gets.
+- The words of the report and the suggestion, including the PASS or FAIL line, the road or sign that a refusal names, and which exit code a pass, a fail or an error gets.
 
 Checked at run time: numbers against the ranges in src/units.stet and src/tables.stet as they're read, and overflow.
