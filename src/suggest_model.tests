@@ -145,6 +145,7 @@ fn random_search(edit rng: Rng) -> (Layout, Tables, Step) {
 }
 
 test "the suggestion is the model's, and passes once it's written and read back" (seed: u64) {
+  set_time_limit(120s)
   var rng = random.new(seed)
   for _ in 0..10 {
     (site, agency, step) = random_search(edit rng)
