@@ -1,10 +1,10 @@
 # Notes
 
 ## Open questions about the spec
-None.
+- **What should happen when `cycle_seconds` is too short to clear the traffic?** The ticket allows any cycle from 1 s, with queues of one cycle's arrivals. But below the shortest cycle that clears, vehicles are left over at every turn and the queues grow without end, so a layout could pass on queues that are far too short. Rules 1 and 5 outrank that: the layout fails as an overloaded lane does, and the report gives the shortest cycle that would do. Is that wanted, or should it be refused with exit code 2?
 
 ## Rules that must always hold
-1. If more traffic arrives than alternating traffic can clear, the layout never passes.
+1. If more traffic arrives than alternating traffic can clear, the layout never passes. With a planned cycle, it's that cycle that has to clear it.
 2. Every approach is checked separately, side roads included, and one bad approach fails the layout.
 3. An approach passes only if its drivers meet every sign that the tables ask for, in order, and spaced to the foot as the tables say.
 4. Distances come from the supplied tables alone. A speed that they don't list is never guessed at.
@@ -17,6 +17,8 @@ None.
 11. A suggestion never gives up any of the work zone, and changes nothing but flaggers and signs.
 12. No pair of flagger stations with a smaller total move passes under the rules for a suggestion, and "No suggestion" means that none does.
 13. `--save` never replaces anything.
+14. In a layout that passes, the signs and sight lines cover the queues of its planned cycle, on every road.
+15. A layout without `cycle_seconds` is checked, and gets its suggestion, at the shortest cycle that clears the traffic.
 
 ## Other rules
 - A speed with no row of its own in the right table stops the check, with exit code 2. So does a field that isn't known.
@@ -30,6 +32,8 @@ None.
 - A queue holds at least one vehicle, even where the count is zero.
 - When the lane is overloaded, signs and the view of the head of each queue are still checked. The endless queue reaches every junction, so each side road needs its own signs.
 - If the time lost between turns is more than the longest cycle, the lane is overloaded even where every count is zero.
+- If no cycle that the agency allows can clear the traffic, the report's second line ends with "OVER CAPACITY.", whether or not a cycle is planned.
+- A planned cycle that's too short overloads the lane, so there's no suggestion. The second line still gives that cycle, and a third gives the shortest that would do.
 - A junction at a flagger's station is inside the zone. A flagger on a side road outside the zone is refused as input, and the message names the first such road.
 - A refusal gives the line at fault, unless it's for a rule that spans a whole file or both files.
 - All the traffic of a side road outside the zone is taken to turn toward the work, and lengthens that side's queue. Its sight lines along the main road are traced from the junction on, at the main road's sight distance, and never around the corner.
