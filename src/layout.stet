@@ -8,7 +8,8 @@ import ./units { Mph, Name, Station, Vph }
 pub data Layout {
   name: Name,
   profile: Profile,
-  zone_mph: Mph,  // the speed of traffic in the open lane
+  zone_mph: Mph,               // the speed of traffic in the open lane
+  cycle_seconds: Int? = none,  // the cycle that the flaggers will run, if not just the shortest
   up: Direction,
   down: Direction,
   side_roads: List<SideRoad> = [],

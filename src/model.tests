@@ -214,8 +214,9 @@ fn Drive.verdict(self, queue_ft: Int?, has_flagger: Bool = true) -> Verdict {
 }
 
 // Counts up until each turn's drive is over, the arrivals are cleared and the queue holds them all.
+// A planned cycle is the only one that's tried.
 fn model_queue(site: Layout, rules: QueueRules, vph: Int) -> Int? {
-  var lost = 0, cycle = 1, vehicles = 1
+  var lost = 0, cycle = site.cycle_seconds else 1, vehicles = 1
   inside = site.side_roads.filter(road => site.up.flagger <= road.junction <= site.down.flagger)
   for setback in inside.map(road => Int(road.flagger else 0)) + [0, 0] {
     var drive = 0
@@ -229,7 +230,7 @@ fn model_queue(site: Layout, rules: QueueRules, vph: Int) -> Int? {
   total = site.up.vph + site.down.vph + site.side_roads.sum(road => road.vph)
   while total * cycle > rules.lane_vph * (cycle - lost) {
     cycle += 1
-    if cycle > rules.longest_cycle_seconds { return none }
+    if site.cycle_seconds is not none or cycle > rules.longest_cycle_seconds { return none }
   }
 
   while vehicles * 3600 * 100 < vph * cycle * rules.surge_percent { vehicles += 1 }
@@ -428,11 +429,19 @@ pub fn random_case(edit rng: Rng) -> (Layout, Tables) {
   (random_layout(edit rng, agency), agency)
 }
 
+// The same layout, with any planned cycle that the tables allow.
+pub fn with_random_cycle(edit rng: Rng, site: Layout, agency: Tables) -> Layout {
+  Layout { ..site, cycle_seconds: 1 + rng.below(agency.queues.longest_cycle_seconds) }
+}
+
 test "every approach gets the model's verdict" (seed: u64) {
   var rng = random.new(seed)
   for _ in 0..20 {
     (site, agency) = random_case(edit rng)
     expect check.run(site, agency).checked.map(verdict_of) == model(site, agency)
+
+    planned = with_random_cycle(edit rng, site, agency)
+    expect check.run(planned, agency).checked.map(verdict_of) == model(planned, agency)
   }
 }
 

@@ -12,8 +12,10 @@ const feet_per_mile = 5280
 
 pub data Flow {
   arriving_vph: Int,
-  capacity_vph: Int,             // the most that the agency's longest cycle can clear
-  cycle_seconds: CycleSeconds?,  // none if the queues would grow without end
+  capacity_vph: Int,  // the most that the agency's longest cycle can clear
+  shortest_seconds: CycleSeconds?,  // none if no cycle that the agency allows clears the traffic
+  planned_seconds: Int?,  // the layout's own cycle, if it gives one
+  cycle_seconds: CycleSeconds?,  // what queues are checked at, or none if they'd grow without end
 }
 
 fn crossing_seconds(feet: Int, mph: Mph) -> Int {
@@ -62,24 +64,37 @@ fn shortest_cycle(arriving_vph: Int, idle: Int, rules: QueueRules) -> CycleSecon
   seconds
 }
 
+// A planned cycle that's less than the shortest leaves vehicles over at every turn, so its queues
+// have no length to check.
+fn cycle_to_check(shortest: CycleSeconds?, planned: Int?, rules: QueueRules) -> CycleSeconds? {
+  seconds = planned else return shortest
+  if (try shortest) <= seconds <= rules.longest_cycle_seconds { seconds } else { none }
+}
+
 pub fn flow(site: Layout, rules: QueueRules) -> Flow {
   claim result.arriving_vph == safety.arriving_vph(site)
+  claim safety.is_shortest_cycle(site, rules, result.shortest_seconds)
+  claim result.planned_seconds == site.cycle_seconds
   claim safety.is_cycle(site, rules, result.cycle_seconds)
 
   // Taking turns never clears as much as the lane would carry one way.
   claim if result.cycle_seconds is not none { safety.arriving_vph(site) < rules.lane_vph }
 
-  // The capacity in the report is exactly where the verdict changes.
+  // The capacity in the report is exactly where the last cycle that could clear the traffic is
+  // lost.
   claim if safety.arriving_vph(site) > 0 {
-    (result.cycle_seconds is none) == (safety.arriving_vph(site) > result.capacity_vph)
+    (result.shortest_seconds is none) == (safety.arriving_vph(site) > result.capacity_vph)
   }
 
   idle = idle_seconds(site, rules)
   flowing_seconds = max(rules.longest_cycle_seconds - idle, 0)
+  shortest = shortest_cycle(site.total_vph(), idle, rules)
   Flow {
     arriving_vph: site.total_vph(),
     capacity_vph: rules.lane_vph * flowing_seconds / rules.longest_cycle_seconds,
-    cycle_seconds: shortest_cycle(site.total_vph(), idle, rules),
+    shortest_seconds: shortest,
+    planned_seconds: site.cycle_seconds,
+    cycle_seconds: cycle_to_check(shortest, site.cycle_seconds, rules),
   }
 }
 
@@ -87,7 +102,7 @@ pub fn flow(site: Layout, rules: QueueRules) -> Flow {
 // a cycle for a lane that had none. Their signs may move with them.
 pub proof fn a_setback_gains_nothing(near: Layout, far: Layout, rules: QueueRules) {
   require far.up == near.up, far.down == near.down, far.zone_mph == near.zone_mph
-  require are_moved_back(near.side_roads, far.side_roads)
+  require far.cycle_seconds == near.cycle_seconds, are_moved_back(near.side_roads, far.side_roads)
 
   claim flow(far, rules).capacity_vph <= flow(near, rules).capacity_vph
   claim if flow(far, rules).cycle_seconds is some(longer) {

@@ -18,10 +18,11 @@ pub fn text(title: Str, outcome: Outcome) -> Text {
 fn traffic(flow: Flow) -> Text {
   load =
     "{flow.arriving_vph} vehicles an hour arrive, and taking turns can clear {flow.capacity_vph}."
-  match flow.cycle_seconds {
-    some(seconds) => "{load} A cycle takes {seconds} s."
-    none => "{load} OVER CAPACITY."
-  }
+  shortest = flow.shortest_seconds else return "{load} OVER CAPACITY."
+  planned = flow.planned_seconds else return "{load} A cycle takes {shortest} s."
+  line = "{load} The planned cycle takes {planned} s."
+  if flow.cycle_seconds is not none { return line }
+  "{line}\nOVER CAPACITY at that cycle: clearing the traffic takes at least {shortest} s."
 }
 
 fn verdict(outcome: Outcome) -> Text {

@@ -57,11 +57,18 @@ pub spec fn can_clear(site: Layout, rules: QueueRules, cycle: Int) -> Bool {
 }
 
 // This is the shortest cycle that clears the traffic, or none if there's no such cycle.
-pub spec fn is_cycle(site: Layout, rules: QueueRules, cycle: Int?) -> Bool {
+pub spec fn is_shortest_cycle(site: Layout, rules: QueueRules, cycle: Int?) -> Bool {
   (if cycle is some(seconds) { can_clear(site, rules, seconds) })
     and every other in 1..=rules.longest_cycle_seconds {
       if can_clear(site, rules, other) { cycle is some(seconds) and seconds <= other }
     }
+}
+
+// The cycle that queues are checked at is the planned one, or else the shortest. It's none if the
+// traffic isn't cleared.
+pub spec fn is_cycle(site: Layout, rules: QueueRules, cycle: Int?) -> Bool {
+  planned = site.cycle_seconds else return is_shortest_cycle(site, rules, cycle)
+  if can_clear(site, rules, planned) { cycle == planned } else { cycle is none }
 }
 
 // A cycle's arrivals times the surge, in whole vehicles, and never fewer than one.
