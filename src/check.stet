@@ -23,11 +23,12 @@ pub data Outcome { flow: Flow, checked: List<Checked> }
 pub fn Outcome.passes(self) -> Bool { @checked.all(one => one.problems.is_empty()) }
 
 pub fn run(site: Layout, agency: Tables) -> Outcome {
-  // A speed that the tables don't list is never guessed at, and neither a flagger outside the zone
-  // nor an unknown warning sign is ignored. Any other layout gets a verdict.
+  // A speed that the tables don't list is never guessed at, and no flagger outside the zone,
+  // disallowed cycle or unknown warning sign is ignored. Any other layout gets a verdict.
   claim succeeds
     == (safety.has_every_row(site, agency)
       and safety.has_no_stray_flagger(site)
+      and safety.has_no_disallowed_cycle(site, agency.queues)
       and safety.lists_every_warning_sign(agency))
 
   // Each direction and each side road is judged, and the layout passes only if all are safe.
@@ -83,6 +84,7 @@ pub fn run(site: Layout, agency: Tables) -> Outcome {
   }
 
   site.refuse_stray_flagger()
+  site.refuse_disallowed_cycle(agency.queues)
   agency.refuse_unknown_warning_sign()
   flow = queues.flow(site, agency.queues)
   checked = approaches.list(site, agency, flow.cycle_seconds)

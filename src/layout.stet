@@ -2,6 +2,7 @@
 import json { Json }
 import ./profile { Heading, Profile, Ruler }
 import ./safety
+import ./tables { QueueRules }
 import ./units { Mph, Name, Station, Vph }
 
 // The work zone runs from one of the main road's flaggers to the other.
@@ -82,6 +83,18 @@ pub fn Layout.refuse_stray_flagger(self) {
     if road.flagger is not none and @heading_from(road) is not none {
       fail StrayFlagger { road: road.name }
     }
+  }
+}
+
+// A planned cycle that isn't from 1 s to the agency's longest.
+pub data DisallowedCycle { longest_seconds: Int }
+
+// This isn't in the field's type, since the limit comes from the tables.
+pub fn Layout.refuse_disallowed_cycle(self, rules: QueueRules) {
+  claim succeeds == safety.has_no_disallowed_cycle(self, rules)
+
+  if @cycle_seconds is some(planned) and not (1 <= planned <= rules.longest_cycle_seconds) {
+    fail DisallowedCycle { longest_seconds: rules.longest_cycle_seconds }
   }
 }
 

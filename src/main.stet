@@ -4,7 +4,7 @@ import io
 import json { Json }
 import system
 import ./check
-import ./layout { Layout, StrayFlagger }
+import ./layout { DisallowedCycle, Layout, StrayFlagger }
 import ./report
 import ./suggest { Step }
 import ./tables { NoRow, Tables, UnknownWarningSign }
@@ -100,6 +100,8 @@ fn run(options: Options) -> Exit {
     message = match failure {
       StrayFlagger(e) => "{options.layout.text()}: only a side road inside the work zone can have "
         + "a flagger, and {e.road} is outside"
+      DisallowedCycle(e) => "{options.layout.text()}: cycle_seconds must be 1 to "
+        + "{e.longest_seconds}, which is the tables' longest_cycle_seconds"
       UnknownWarningSign(e) => "{options.tables.text()}: the {e.kind.name} row for {e.mph} mph has "
         + "the warning_sign {e.name}, which isn't one of its signs"
       NoRow(e) => "{options.tables.text()}: {e.kind.name} has no row for {e.mph} mph"

@@ -665,3 +665,34 @@ test "no planned cycle mends an overloaded lane" with scenarios {
       """)
   })
 }
+
+fn disallowed_cycle(longest: Int) -> CommandResult {
+  refused(
+    "layout: cycle_seconds must be 1 to {longest}, which is the tables' longest_cycle_seconds"
+  )
+}
+
+test "a planned cycle has to be from 1 s to the tables' longest" with scenarios {
+  site = planned(busy_road([]), each(601, 3601, 0, -240, Int.max_value(), Int.min_value()))
+  with_tool(() => {
+    expect run_on(site, options: each("", "--suggest 50 --save new")) == disallowed_cycle(600)
+    expect read_file("new") is none
+  })
+}
+
+test "that limit is the supplied one, and holds on an overloaded lane too" with scenarios {
+  var agency = sample_tables()
+  agency.queues.longest_cycle_seconds = each(100, 239)
+  with_tool(() => {
+    expect run_on(planned(busy_road([]), 240), agency)
+      == disallowed_cycle(agency.queues.longest_cycle_seconds)
+  })
+}
+
+test "a planned cycle has to be whole seconds" with scenarios {
+  with_tool(() => {
+    write_file("layout", json.encode(planned(busy_road([]), 240)).replace("240", "240.5"))
+    expect run_command("layout --tables tables")
+      == refused(`layout:1: "cycle_seconds": must be a whole number`)
+  })
+}

@@ -217,6 +217,10 @@ pub spec fn has_no_stray_flagger(site: Layout) -> Bool {
   every road in site.side_roads { road.flagger is none or is_inside(site, road) }
 }
 
+pub spec fn has_no_disallowed_cycle(site: Layout, rules: QueueRules) -> Bool {
+  if site.cycle_seconds is some(planned) { 1 <= planned <= rules.longest_cycle_seconds }
+}
+
 // This goes for the rows that no approach uses too.
 pub spec fn lists_every_warning_sign(agency: Tables) -> Bool {
   (every row in agency.main_road { lists_its_warning_sign(row) })
