@@ -3,6 +3,7 @@ import server/scenarios {
   CommandResult, check_concurrent, main_host, read_file, run_command, write_file,
 }
 import ./layout { Direction, Setback, SideRoad }
+import ./profile { Profile }
 import ./units { Station }
 import ./samples {
   flat_road, posted, ridge_road_json, sample_tables, series_at, side_road, tables_json,
@@ -694,5 +695,96 @@ test "a planned cycle has to be whole seconds" with scenarios {
     write_file("layout", json.encode(planned(busy_road([]), 240)).replace("240", "240.5"))
     expect run_command("layout --tables tables")
       == refused(`layout:1: "cycle_seconds": must be a whole number`)
+  })
+}
+
+test "a suggestion is set out for the planned cycle, and saved with it" with scenarios {
+  var site = planned(samples.ridge_road(), 420)
+  ground: Profile = [(0, 518.0), (800, 520.0)]
+  site.side_roads.push(SideRoad { ..quiet_road("Farm Lane", 2400), profile: ground })
+  saved_report = """
+    Ridge Road culvert
+    740 vehicles an hour arrive, and taking turns can clear 1030. The planned cycle takes 420 s.
+
+    Eastbound (main road, 45 mph): ok
+      The queue reaches back 1850 ft, to station 550.
+
+    Westbound (main road, 45 mph): ok
+      The queue reaches back 1275 ft, to station 5075.
+
+    Mill Lane (side road inside the zone, 25 mph): ok
+      The queue reaches back 100 ft, to side station 100.
+
+    Quarry Road (side road outside the zone, 25 mph): ok
+      The queue reaches back 650 ft, to side station 150.
+
+    Farm Lane (side road inside the zone, 25 mph): ok
+      The queue reaches back 50 ft, to side station 50.
+
+    PASS: no problems on any of 5 approaches.
+    """
+  with_tool(() => {
+    expect run_on(site, options: "--suggest 50 --save new.json") == failed("""
+      Ridge Road culvert
+      740 vehicles an hour arrive, and taking turns can clear 1275. The planned cycle takes 420 s.
+
+      Eastbound (main road, 45 mph): 2 problems
+        The queue reaches back 1900 ft, to station 1100.
+        - Queue beyond the signs: it ends 850 ft before the first sign, at station 1950. Drivers need 360 ft of warning.
+        - Queue hidden at station 2433 to 2704: the crest at station 2400 leaves 314 ft of clear view to a vehicle at station 2550. Drivers need 360 ft.
+
+      Westbound (main road, 45 mph): 2 problems
+        The queue reaches back 1275 ft, to station 5075.
+        - Signs out of order: ROAD WORK AHEAD at station 4650 belongs before ONE LANE ROAD AHEAD at station 5100.
+        - Queue too near the signs: it ends 25 ft after the first sign, at station 5100. Drivers need 360 ft of warning.
+
+      Mill Lane (side road inside the zone, 25 mph): 2 problems
+        The queue reaches back 100 ft, to side station 100.
+        - No warning: this approach needs ROAD WORK AHEAD, then FLAGGER AHEAD.
+        - No flagger: nobody stops these drivers from entering the open lane.
+
+      Quarry Road (side road outside the zone, 25 mph): 1 problem
+        The queue reaches back 650 ft, to side station 150.
+        - Queue too near the signs: it ends 150 ft after the first sign, at side station 300. Drivers need 155 ft of warning.
+
+      Farm Lane (side road outside the zone, 25 mph): 1 problem
+        The queue reaches back 650 ft, to side station 50.
+        - No warning: this approach needs ROAD WORK AHEAD.
+
+      FAIL: problems on 5 of 5 approaches.
+
+      Suggestion: a zone from station 2400 to 3800, with a cycle of 420 s.
+      Eastbound: move the flagger back 600 ft, to station 2400.
+      Eastbound: set ROAD WORK AHEAD at station 190.
+      Eastbound: set ONE LANE ROAD AHEAD at station 1190.
+      Eastbound: set FLAGGER AHEAD at station 2050.
+      Westbound: set ROAD WORK AHEAD at station 5435.
+      Westbound: set ONE LANE ROAD AHEAD at station 4500.
+      Westbound: set FLAGGER AHEAD at station 4150.
+      Mill Lane: add a flagger at side station 0.
+      Mill Lane: set ROAD WORK AHEAD at side station 255.
+      Mill Lane: set FLAGGER AHEAD at side station 100.
+      Quarry Road: set ROAD WORK AHEAD at side station 305.
+      Farm Lane: add a flagger at side station 0.
+      Farm Lane: set ROAD WORK AHEAD at side station 205.
+      Farm Lane: set FLAGGER AHEAD at side station 100.
+      """)
+    expect run_command("new.json --tables tables") == CommandResult { stdout: "{saved_report}\n" }
+  })
+}
+
+test "--save adds no cycle to a layout that had none" with scenarios {
+  with_tool(() => {
+    expect run_command("ridge -t tables --suggest 50 --save new").exit_code == 1
+    expect read_file("new") is some(saved) and not saved.contains("cycle_seconds")
+  })
+}
+
+test "a planned cycle that's too short gets no suggestion, and is never changed" with scenarios {
+  site = planned(busy_road([]), 142)
+  with_tool(() => {
+    expect run_on(site, options: "--suggest 50 --save new")
+      == failed("{run_on(site).stdout}\nNo suggestion: the lane is overloaded.")
+    expect read_file("new") is none
   })
 }

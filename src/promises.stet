@@ -5,7 +5,7 @@ import ./profile { Heading }
 import ./safety
 import ./tables { Tables }
 
-// Some cycle is the shortest that clears the traffic, and every approach is safe with it.
+// The planned cycle, or else the shortest, clears the traffic, and every approach is safe with it.
 pub spec fn passes(site: Layout, agency: Tables) -> Bool {
   opaque
 
@@ -21,6 +21,7 @@ pub spec fn is_rearranged(given: Layout, trial: Layout) -> Bool {
     and trial.name == given.name
     and identical(trial.profile, given.profile)
     and trial.zone_mph == given.zone_mph
+    and trial.cycle_seconds == given.cycle_seconds
     and is_same_direction(given.up, trial.up)
     and is_same_direction(given.down, trial.down)
     and trial.side_roads.size == given.side_roads.size
@@ -62,7 +63,7 @@ pub spec fn is_hopeless(given: Layout, agency: Tables, up: Int, down: Int) -> Bo
   }
 }
 
-// There's only one shortest cycle.
+// A layout has only one cycle to be checked at.
 pub proof fn passes_at_its_cycle(site: Layout, agency: Tables, cycle: Int?) {
   require safety.is_cycle(site, agency.queues, cycle)
 

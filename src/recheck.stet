@@ -73,7 +73,7 @@ pub fn Checker.verdicts(edit self, trial: Layout, agency: Tables) -> List<Bool> 
     verdicts.push(side_road_passes(edit @sides[index], trial, agency, cycle, road, blind_ft))
   }
 
-  // For the proof: every approach is safe with this cycle, and no other cycle is the shortest.
+  // For the proof: every approach is safe with this cycle, and the layout has no other.
   prove verdicts.all(passes => passes) == safety.layout_is_safe(trial, agency, cycle)
   proof promises.passes_at_its_cycle(trial, agency, cycle)
   verdicts

@@ -1,6 +1,6 @@
 import random
 import ./check
-import ./model { random_case }
+import ./model { random_case, with_random_cycle }
 import ./pairs
 import ./samples { flat_road, sample_tables }
 
@@ -10,9 +10,11 @@ fn full_verdicts(site: Layout, agency: Tables) -> List<Bool> {
 
 // The pairs come in any order, and may be off the profile.
 test "one checker gives the check's verdicts on a layout and its arrangements" (seed: u64) {
+  is_planned = each(false, true)
   var rng = random.new(seed)
   for _ in 0..10 {
-    (site, agency) = random_case(edit rng)
+    var (site, agency) = random_case(edit rng)
+    if is_planned { site = with_random_cycle(edit rng, site, agency) }
     var checker = Checker(site, agency)
     expect checker.verdicts(site, agency) == full_verdicts(site, agency)
     for _ in 0..10 {

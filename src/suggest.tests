@@ -32,6 +32,17 @@ test "an overloaded lane gets no suggestion" {
   expect find(site, sample_tables(), 100) is :overloaded
 }
 
+// The flagger has to move to station 2400, and that zone's shortest cycle is 275 s.
+test "no zone is suggested that's too long for the planned cycle to clear" {
+  var site = ridge_road()
+  site.cycle_seconds = 275
+  expect zone(site, 50) == (2400, 3800)
+  site.cycle_seconds = each(274, 176)
+  expect find(site, sample_tables(), 50) is :no_pair(names) and names == ["Eastbound"]
+  site.cycle_seconds = 175
+  expect find(site, sample_tables(), 50) is :overloaded
+}
+
 test "only the approaches that passed at no pair are named" {
   var site = ridge_road()
   short = SideRoad { ..side_road(6000), name: "Short Lane", profile: [(0, 100.0), (154, 100.0)] }

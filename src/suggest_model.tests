@@ -5,7 +5,7 @@ import json
 import random { Rng }
 import ./check { Problem }
 import ./layout { Layout, Sign }
-import ./model { random_case }
+import ./model { random_case, with_random_cycle }
 import ./suggest { Step }
 import ./tables { Row, Tables }
 
@@ -144,16 +144,29 @@ fn random_search(edit rng: Rng) -> (Layout, Tables, Step) {
   (site, agency, 10 + rng.below(15))
 }
 
+fn expect_the_models_answer(site: Layout, agency: Tables, step: Step) {
+  expected = model_answer(site, agency, step)
+  expect answer(site, agency, step) == expected
+  if expected is :found(found) {
+    expect check.run(json.decode_strict<Layout>(found.file_text()), agency).passes()
+  }
+}
+
 test "the suggestion is the model's, and passes once it's written and read back" (seed: u64) {
   set_time_limit(120s)
   var rng = random.new(seed)
   for _ in 0..10 {
     (site, agency, step) = random_search(edit rng)
-    expected = model_answer(site, agency, step)
-    expect answer(site, agency, step) == expected
-    if expected is :found(found) {
-      expect check.run(json.decode_strict<Layout>(found.file_text()), agency).passes()
-    }
+    expect_the_models_answer(site, agency, step)
+  }
+}
+
+test "the same goes for a planned cycle" (seed: u64) {
+  set_time_limit(120s)
+  var rng = random.new(seed)
+  for _ in 0..10 {
+    (site, agency, step) = random_search(edit rng)
+    expect_the_models_answer(with_random_cycle(edit rng, site, agency), agency, step)
   }
 }
 
