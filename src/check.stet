@@ -74,6 +74,17 @@ pub fn run(site: Layout, agency: Tables) -> Outcome {
     safety.is_cycle(site, agency.queues, result.flow.cycle_seconds)
   }
 
+  // With a planned cycle, a pass means that this very cycle clears the traffic, and that every road
+  // is safe with its queues. With none, it's the shortest cycle that's checked.
+  claim if succeeds {
+    match site.cycle_seconds {
+      some(planned) => result.passes()
+        == (safety.can_clear(site, agency.queues, planned)
+          and safety.layout_is_safe(site, agency, planned))
+      none => safety.is_shortest_cycle(site, agency.queues, result.flow.cycle_seconds)
+    }
+  }
+
   // Nobody can drive into the work zone from a side road with no sign or no flagger.
   claim if succeeds and result.passes() {
     every road in site.side_roads {

@@ -105,6 +105,10 @@ pub proof fn a_setback_gains_nothing(near: Layout, far: Layout, rules: QueueRule
   require far.cycle_seconds == near.cycle_seconds, are_moved_back(near.side_roads, far.side_roads)
 
   claim flow(far, rules).capacity_vph <= flow(near, rules).capacity_vph
+  claim if flow(far, rules).shortest_seconds is some(longer) {
+    flow(near, rules).shortest_seconds is some(shorter) and shorter <= longer
+  }
+
   claim if flow(far, rules).cycle_seconds is some(longer) {
     flow(near, rules).cycle_seconds is some(shorter) and shorter <= longer
   }
@@ -112,6 +116,10 @@ pub proof fn a_setback_gains_nothing(near: Layout, far: Layout, rules: QueueRule
   turns_only_lengthen(near, far, rules, near.side_roads, far.side_roads)
   prove safety.arriving_vph(near) == safety.arriving_vph(far)
   prove safety.lost_seconds(near, rules) <= safety.lost_seconds(far, rules)
+  prove if flow(far, rules).shortest_seconds is some(longer) {
+    safety.can_clear(near, rules, longer)
+  }
+
   prove if flow(far, rules).cycle_seconds is some(longer) { safety.can_clear(near, rules, longer) }
 }
 

@@ -187,5 +187,6 @@ pub proof fn the_check_agrees(site: Layout, agency: Tables) {
   require promises.passes(site, agency)
 
   claim safety.has_every_row(site, agency) and safety.has_no_stray_flagger(site)
+  claim safety.has_no_disallowed_cycle(site, agency.queues)
   claim if check.run(site, agency) returns outcome { outcome.passes() }
 }
