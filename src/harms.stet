@@ -1,6 +1,6 @@
 // What must never happen to a driver, whatever the rules in safety.stet say. These are worded in
 // plain stations. They hold of every layout that passes, since check.run passes just the safe ones.
-part proofs/naming
+part proofs/naming, proofs/planning
 
 import unicode
 import ./check
@@ -338,6 +338,31 @@ pub proof fn naming_a_sign_passes_nothing_new(site: Layout, named: Tables, plain
     naming_passes_no_main_road(site, named, plain, cycle, :down)
     prove every road in site.side_roads { safety.side_road_is_safe(site, plain, road, cycle) } by {
       naming_passes_no_side_road(site, named, plain, cycle, road)
+    }
+  }
+}
+
+// Planning a cycle, however short or long, never turns a fail into a pass.
+pub proof fn planning_a_cycle_passes_nothing_new(site: Layout, agency: Tables) {
+  spec plain = Layout { ..site, cycle_seconds: none }
+  claim if check.run(site, agency) returns planned and check.run(plain, agency) returns unplanned {
+    if planned.passes() { unplanned.passes() }
+  }
+
+  prove safety.arriving_vph(plain) == safety.arriving_vph(site)
+  prove safety.lost_seconds(plain, agency.queues) == safety.lost_seconds(site, agency.queues)
+  if site.cycle_seconds is some(long)
+      and safety.can_clear(site, agency.queues, long)
+      and safety.layout_is_safe(site, agency, long) {
+    prove safety.can_clear(plain, agency.queues, long)
+    prove every short in 1..=long { safety.layout_is_safe(plain, agency, short) } by {
+      a_main_road_stays_safe(site, agency, short, long, :up)
+      a_main_road_stays_safe(site, agency, short, long, :down)
+      prove every road in site.side_roads {
+        safety.side_road_is_safe(plain, agency, road, short)
+      } by {
+        a_side_road_stays_safe(site, agency, short, long, road)
+      }
     }
   }
 }
