@@ -349,8 +349,6 @@ pub proof fn planning_a_cycle_passes_nothing_new(site: Layout, agency: Tables) {
     if planned.passes() { unplanned.passes() }
   }
 
-  prove safety.arriving_vph(plain) == safety.arriving_vph(site)
-  prove safety.lost_seconds(plain, agency.queues) == safety.lost_seconds(site, agency.queues)
   if site.cycle_seconds is some(long)
       and safety.can_clear(site, agency.queues, long)
       and safety.layout_is_safe(site, agency, long) {

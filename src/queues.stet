@@ -119,8 +119,6 @@ pub proof fn a_setback_gains_nothing(near: Layout, far: Layout, rules: QueueRule
   prove if flow(far, rules).shortest_seconds is some(longer) {
     safety.can_clear(near, rules, longer)
   }
-
-  prove if flow(far, rules).cycle_seconds is some(longer) { safety.can_clear(near, rules, longer) }
 }
 
 spec fn are_moved_back(near: [SideRoad], far: [SideRoad]) -> Bool {

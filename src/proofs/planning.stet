@@ -33,8 +33,6 @@ proof fn a_main_road_stays_safe(
   spec vph = safety.stopped_vph(site, heading)
   spec near = safety.queue_ft(vph, short, agency.queues)
   spec far = safety.queue_ft(vph, long, agency.queues)
-  prove safety.stopped_vph(plain, heading) == vph
-  queues_only_shorten(vph, short, long, agency.queues)
   if safety.main_drive(site, agency, heading) is some(main) {
     less_road_is_clear_too(
       main,
@@ -57,7 +55,6 @@ proof fn a_side_road_stays_safe(
   spec plain = Layout { ..site, cycle_seconds: none }
   claim safety.side_road_is_safe(plain, agency, road, short)
 
-  queues_only_shorten(road.vph, short, long, agency.queues)
   if safety.side_drive(site, agency, road) is some(side) {
     spec near = safety.queue_ft(road.vph, short, agency.queues)
     spec far = safety.queue_ft(road.vph, long, agency.queues)
@@ -73,7 +70,6 @@ proof fn a_side_road_stays_safe(
 
   spec heading: Heading = if safety.feeds(site, road, :up) { :up } else { :down }
   spec vph = safety.stopped_vph(site, heading)
-  prove safety.stopped_vph(plain, heading) == vph
   queues_only_shorten(vph, short, long, agency.queues)
   if safety.main_drive(site, agency, heading) is some(main) {
     spec near = safety.queue_ft(vph, short, agency.queues)
