@@ -47,3 +47,8 @@ tables["queues"] = {
 }
 report = failing_report(layout, tables)
 assert "The queue reaches back 99166700000 ft" in report, report
+
+# A planned cycle can make it longer still.
+layout["cycle_seconds"] = 3600
+report = failing_report(layout, tables)
+assert "The queue reaches back 99944000000 ft" in report, report

@@ -51,3 +51,9 @@ layout, tables = three_miles()
 for kind in ["main_road", "side_road_inside", "side_road_outside"]:
     tables[kind][0].update(warning_ft=20_000, sight_ft=900)
 expect_never_passing(["Eastbound", "Westbound"] + [f"Lane {n}" for n in range(10)], layout, tables)
+
+# The longest planned cycle gives the longest queues to trace, at every pair.
+layout, tables = three_miles()
+layout["cycle_seconds"] = 3600
+layout["side_roads"][9]["profile"] = [[0, 100], [100, 100]]
+expect_never_passing(["Lane 9"], layout, tables)
