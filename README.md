@@ -37,6 +37,7 @@ Only the road's height is traced. Bends, trees, fog and darkness aren't, so a pa
 **Nobody has checked for room to stand at the suggested stations,** or for room to set a sign. One may be on a bridge, in a junction or where there's no shoulder.
 
 Each main flagger stays, or moves away from the zone by a multiple of STEP to a station on the profile. The passing pair with the least total move wins, and on a tie the one that moves `up` less. For each pair:
+- Queues come from the layout's `cycle_seconds`, if it has one, and the saved layout keeps it. The pair is skipped if its zone is too long for that cycle to clear the traffic.
 - A junction that the zone now covers is inside it, and takes a turn. The pair is skipped if `side_road_inside` has no row for that road.
 - A side road inside the zone with no flagger gets one at side station 0.
 - The main road's signs are settled, and then the side roads'. An approach keeps its signs if there's no fault with them or with its queue's warning. Otherwise one of each sign in its own road's row replaces the old signs that the row names.
@@ -47,7 +48,7 @@ These are **never tried,** so a layout may exist that passes when there's no sug
 - moving a side road's flagger, or adding one anywhere but side station 0
 - any other spacing, a repeated sign, or moving signs that have no fault, even so that they'd serve a side road
 - taking down a side road's signs so that the main road's serve it
-- changing a speed, a count, a profile or the tables, or closing a side road.
+- changing a speed, a count, a profile, the planned cycle or the tables, or closing a side road.
 
 Three miles of survey with ten side roads take about a second at a step of 50, even when nothing passes. Halving the step can take four times as long.
 
@@ -59,6 +60,7 @@ Both files are JSON, so start from a copy of the examples. A *station* is a posi
 | `name` | The report's title. |
 | `profile` | `[station, elevation]` points, by rising station, with up to three decimals of a foot. Straight grades join them, so survey crests closely. It has to reach a sight distance past the longest queue. |
 | `zone_mph` | The speed of traffic in the open lane. |
+| `cycle_seconds`? | The cycle that the flaggers will run, in whole seconds, from 1 to the tables' `longest_cycle_seconds`. Any other number is refused. **Without it, the shortest cycle is assumed,** which gives the shortest queues. See Queues. |
 | `up`, `down` | Traffic toward higher stations, and toward lower ones. Each has a `name`, an approach speed `mph`, a peak count `vph` (vehicles an hour, without the side roads' traffic), its `flagger`'s station, and `signs`?, as in `{"at": 1950, "sign": "ROAD WORK AHEAD"}`. The work zone lies between the two flaggers. |
 | `side_roads`? | Each has a `name`, the main road's station at its `junction`, `mph`, the `vph` that come out of it, and its own `profile`, `signs`? and `flagger`?. Those three use *side stations*, which are feet from the junction. Outside the zone, every side road's profile has to show a clear view of a vehicle waiting at the junction, for that road's own `sight_ft`, whichever signs serve it. Inside the zone, the view is traced only as far as the road's flagger. |
 
@@ -76,14 +78,22 @@ The program has no distances of its own. **The numbers in examples/tables.json a
 | a row's `signs` | Each `sign` in driving order, with the `min_ft` and `max_ft`? from it to the next, or from the last to the flagger or junction. **Only `max_ft` limits how far back a sign may stand.** Without it, a sign ten miles back counts. |
 
 ## Queues
-In a cycle, each direction and each side road inside the zone gets one turn. Each turn loses the time to drive the whole zone at `zone_mph`, plus the changeover. A side road's drive starts at its flagger, so that distance from the junction is added, or 0 if it has none. Each drive is rounded up once, to whole seconds. The cycle is the shortest that clears all arrivals:
+In a cycle, each direction and each side road inside the zone gets one turn. Each turn loses the time to drive the whole zone at `zone_mph`, plus the changeover. A side road's drive starts at its flagger, so that distance from the junction is added, or 0 if it has none. Each drive is rounded up once, to whole seconds. Unless the layout plans one, the cycle is the shortest that clears all arrivals:
 
     cycle = lost seconds × lane_vph / (lane_vph − all arriving vph)
 
 If there's none within `longest_cycle_seconds`, every approach fails. Otherwise a queue holds one cycle's arrivals times the surge, rounded up to whole vehicles.
 
+With `cycle_seconds`, every queue holds that cycle's arrivals instead, and the signs, sight lines and survey have to cover it. The capacity in the report is still what the agency's longest cycle can clear:
+
+    700 vehicles an hour arrive, and taking turns can clear 1310. The planned cycle takes 240 s.
+
+**A planned cycle that's less than the shortest fails every approach,** since it leaves vehicles over at each turn. The report then adds:
+
+    OVER CAPACITY at that cycle: clearing the traffic takes at least 143 s.
+
 These limits are settled:
-- Queues come from the shortest cycle that clears the traffic, times the agency's surge. Flaggers who take longer turns get longer queues than the ones that were checked.
+- Queues come from the planned cycle, or else the shortest that clears the traffic, times the agency's surge. Flaggers who take longer turns get longer queues than the ones that were checked.
 - Every listed side road inside the zone, even a driveway with a count of zero, needs a flagger and takes a turn. So many driveways can leave no capacity.
 - Nothing is traced around a corner, so a queue may end just short of a junction and pass.
 
@@ -96,10 +106,10 @@ src/safety.stet says what a safe layout is, in terms of the two input files and 
   - it has a flagger, if it's a side road inside the zone.
 
   NOTES.md says which signs, queue and ground apply to a side road outside the zone. That choice is proved too.
-- **The traffic.** A layout never passes unless a cycle that the agency allows clears all of it, with every side road's count, and a turn for each one inside the zone. The cycle is the shortest that does, and the queues that are checked have exactly the length given under Queues. Moving a side road's flagger back never shortens the cycle or raises the capacity.
-- **The refusals.** A layout goes unchecked exactly when one of its approach speeds has no row in the right table, a side road outside the zone has a flagger, or any row's `warning_sign` isn't one of its signs.
+- **The traffic.** A layout never passes unless a cycle that the agency allows clears all of it, with every side road's count, and a turn for each one inside the zone. With `cycle_seconds`, that very cycle has to clear it, and without, the cycle is the shortest that does. On every road, the queues that are checked are that cycle's, with exactly the length given under Queues. Moving a side road's flagger back never shortens the cycle or raises the capacity.
+- **The refusals.** A layout goes unchecked exactly when one of its approach speeds has no row in the right table, a side road outside the zone has a flagger, its `cycle_seconds` isn't from 1 to the tables' longest, or any row's `warning_sign` isn't one of its signs.
 - **The ground.** Each height is on the straight grade between two surveyed points, rounded down to 0.001 ft.
-- **The harms,** in src/harms.stet. In a layout that passes, neither the warning signs nor the survey run out before the back of a main road's queue, and nobody gets from a side road to the work without passing a warning sign. Only a sign that the tables name counts as one, and before a main road's queue it has to be the row's `warning_sign`, if it has one. Naming a `warning_sign` never turns a fail into a pass. On every road, no hill as high as both ends of the sight line stands between a driver who needs to stop and the flagger or any part of the queue on that road. Nor does one hide a vehicle waiting at a junction outside the zone. On a side road, all the ground under those sight lines was surveyed. The cycle has time for all its arrivals, every changeover and every drive from a flagger through the zone.
+- **The harms,** in src/harms.stet. In a layout that passes, neither the warning signs nor the survey run out before the back of a main road's queue, and nobody gets from a side road to the work without passing a warning sign. Only a sign that the tables name counts as one, and before a main road's queue it has to be the row's `warning_sign`, if it has one. Neither naming a `warning_sign` nor planning a cycle ever turns a fail into a pass. On every road, no hill as high as both ends of the sight line stands between a driver who needs to stop and the flagger or any part of the queue on that road. Nor does one hide a vehicle waiting at a junction outside the zone. On a side road, all the ground under those sight lines was surveyed. The cycle has time for all its arrivals, every changeover and every drive from a flagger through the zone.
 - **Suggestions,** in the terms of src/promises.stet. A suggested layout passes against the same tables, keeps the whole zone, and differs only in its main flaggers, its signs and any side flaggers added at side station 0. Every allowed pair of stations is accounted for: of the layouts that the program arranges for them, none with a smaller move passes, and "No suggestion" means that none passes at all. New gaps keep to their limits, widen in turn and by just enough, and are only given up on if the widest are too short. The rest of how a pair is arranged is only tested.
 - **Saving.** The only file that's written is the suggested layout, by a call that never replaces one. If that file is read back, it gives the very same layout.
 - **The exit code.** A check only exits with 0 if the layout that was read passes against the tables that were read. The report that's printed comes from that same check, and any suggestion from a search on those same files.
