@@ -100,27 +100,37 @@ These limits are settled:
 ## What's proved, and what's only tested
 src/safety.stet says what a safe layout is, in terms of the two input files and without calling the program's code. For every layout and set of tables, once they've been read, these are proved:
 - **The verdicts.** Each direction and each side road gets its own, under its own name, and the layout passes exactly when all of them do. An approach passes exactly when:
+  - the cycle clears the traffic
   - it has all its signs, in order and spaced as the row for its kind of road and its own speed says
   - a copy of the row's `warning_sign`, or of any of them if it names none, is far enough before its queue
   - its profile is long enough, and hides neither the flagger nor any foot of the queue, at the tables' heights and sight distance
   - it has a flagger, if it's a side road inside the zone.
 
   NOTES.md says which signs, queue and ground apply to a side road outside the zone. That choice is proved too.
-- **The traffic.** A layout never passes unless a cycle that the agency allows clears all of it, with every side road's count, and a turn for each one inside the zone. With `cycle_seconds`, that very cycle has to clear it, and without, the cycle is the shortest that does. On every road, the queues that are checked are that cycle's, with exactly the length given under Queues. Moving a side road's flagger back never shortens the cycle or raises the capacity.
-- **The refusals.** A layout goes unchecked exactly when one of its approach speeds has no row in the right table, a side road outside the zone has a flagger, its `cycle_seconds` isn't from 1 to the tables' longest, or any row's `warning_sign` isn't one of its signs.
+- **The traffic.** A layout never passes unless its cycle is one that the agency allows, and clears all the counted traffic, side roads included. That's the planned cycle, or else the shortest that will do. It has time for every changeover, and every drive from a flagger through the zone. On every road, the queues that are checked are that cycle's, with exactly the length given under Queues. The surge lengthens those queues, but isn't part of the traffic that the cycle has to clear.
+- **The refusals.** The check refuses a layout exactly when one of its approach speeds has no row in the right table, a side road outside the zone has a flagger, its `cycle_seconds` isn't from 1 to the tables' longest, or any row's `warning_sign` isn't one of its signs.
 - **The ground.** Each height is on the straight grade between two surveyed points, rounded down to 0.001 ft.
-- **The harms,** in src/harms.stet. In a layout that passes, neither the warning signs nor the survey run out before the back of a main road's queue, and nobody gets from a side road to the work without passing a warning sign. Only a sign that the tables name counts as one, and before a main road's queue it has to be the row's `warning_sign`, if it has one. Neither naming a `warning_sign` nor planning a cycle ever turns a fail into a pass. On every road, no hill as high as both ends of the sight line stands between a driver who needs to stop and the flagger or any part of the queue on that road. Nor does one hide a vehicle waiting at a junction outside the zone. On a side road, all the ground under those sight lines was surveyed. The cycle has time for all its arrivals, every changeover and every drive from a flagger through the zone.
-- **Suggestions,** in the terms of src/promises.stet. A suggested layout passes against the same tables, keeps the whole zone, and differs only in its main flaggers, its signs and any side flaggers added at side station 0. Every allowed pair of stations is accounted for: of the layouts that the program arranges for them, none with a smaller move passes, and "No suggestion" means that none passes at all. New gaps keep to their limits, widen in turn and by just enough, and are only given up on if the widest are too short. The rest of how a pair is arranged is only tested.
-- **Saving.** The only file that's written is the suggested layout, by a call that never replaces one. If that file is read back, it gives the very same layout.
+- **The harms,** in src/harms.stet. In a layout that passes:
+  - Neither the warning signs nor the survey run out before the back of a main road's queue. If the row names a `warning_sign`, that's the one that counts.
+  - Nobody gets from a side road to the work without passing a sign that the tables name.
+  - No hill as high as both ends of the sight line stands between a driver who needs to stop and the flagger, or any part of the queue, on the same road.
+  - No such hill hides a vehicle waiting at a junction outside the zone from that side road's drivers.
+  - On a side road, all the ground under those sight lines was surveyed.
+- **Changing the input.** Adding a `warning_sign` or a `cycle_seconds` where there was none never turns a fail into a pass. Moving a side road's flagger back never shortens the cycle or raises the capacity.
+- **Suggestions,** in the terms of src/promises.stet.
+  - A suggested layout passes against the same tables, and keeps the whole zone. It differs only in its main flaggers, its signs and any side flaggers added at side station 0.
+  - The program arranges one layout for each allowed pair of stations. None of those with a smaller move passes, and "No suggestion" means that none of those passes. That it arranges them as described under Suggestions is only tested.
+  - For a given queue, the gaps worked out for new signs keep to their limits, and widen in turn by just enough. They're only given up on if the widest are too short. Setting the signs at those gaps, for the right queue, is only tested.
+- **Saving.** The only file that's written is the suggested layout, by a call that never replaces one. If the program accepts that file as input, it reads the very same layout. That the file does get written, and is accepted, is only tested.
 - **The exit code.** A check only exits with 0 if the layout that was read passes against the tables that were read. The report that's printed comes from that same check, and any suggestion from a search on those same files.
 
 The proofs cover the calls that return, and take the `unicode` library's word for whether two sign names match. They show that the program follows the method described here, and not that the method suits a real road (see its limits under Queues).
 
 Only tested:
 - Which problems a failing approach lists. A separate, slow model checks them on random layouts, speeds and tables: each fault of the signs, each hidden station of a queue, each unsurveyed station, the queue's length and the signs that aren't counted. The crest that's blamed is tested on examples.
-- How a pair is arranged: which roads get a flagger, which approaches get new signs, and the stations and names of those signs. Also which approaches fail at every pair, and that a saved file is accepted when it's read back. A second slow model, which tries every pair, checks these on random layouts.
+- How a pair is arranged: which roads get a flagger, which approaches get new signs, and the stations and names of those signs. Also which approaches fail at every pair. A second slow model, which tries every pair, checks these on random layouts.
 - A crest's sight distance, against the textbook formula.
 - Reading the files, including that no number has a default, on examples and damaged input.
-- The words of the report and the suggestion, including the PASS or FAIL line, the road or sign that a refusal names, and which exit code a pass, a fail or an error gets.
+- The words and numbers that are printed, including the PASS or FAIL line, a suggestion's list of changes, and the road or sign that a refusal names. Also which exit code a pass, a fail or an error gets.
 
 Checked at run time: numbers against the ranges in src/units.stet and src/tables.stet as they're read, and overflow.
