@@ -1,7 +1,7 @@
 # Notes
 
 ## Open questions about the spec
-- **What should happen when `cycle_seconds` is too short to clear the traffic?** The ticket allows any cycle from 1 s, with queues of one cycle's arrivals. But below the shortest cycle that clears, vehicles are left over at every turn and the queues grow without end, so a layout could pass on queues that are far too short. Rules 1 and 5 outrank that: the layout fails as an overloaded lane does, and the report gives the shortest cycle that would do. Is that wanted, or should it be refused with exit code 2?
+None.
 
 ## Rules that must always hold
 1. If more traffic arrives than alternating traffic can clear, the layout never passes. With a planned cycle, it's that cycle that has to clear it.

@@ -92,7 +92,11 @@ With `cycle_seconds`, every queue holds that cycle's arrivals instead, and the s
 
     OVER CAPACITY at that cycle: clearing the traffic takes at least 143 s.
 
-These limits are settled:
+## Settled limits
+- A planned cycle that's too short fails with exit code 1. It isn't refused as input.
+- The surge lengthens queues and isn't counted against capacity, so one that lasts several cycles isn't covered.
+- A side road with counted signs of its own is held to its own row, even where the main road's would serve it.
+- A suggestion leaves alone any sign that its row doesn't name, even one that the flagger has moved past.
 - Queues come from the planned cycle, or else the shortest that clears the traffic, times the agency's surge. Flaggers who take longer turns get longer queues than the ones that were checked.
 - Every listed side road inside the zone, even a driveway with a count of zero, needs a flagger and takes a turn. So many driveways can leave no capacity.
 - Nothing is traced around a corner, so a queue may end just short of a junction and pass.
@@ -124,7 +128,7 @@ src/safety.stet says what a safe layout is, in terms of the two input files and 
 - **Saving.** The only file that's written is the suggested layout, by a call that never replaces one. If the program accepts that file as input, it reads the very same layout. That the file does get written, and is accepted, is only tested.
 - **The exit code.** A check only exits with 0 if the layout that was read passes against the tables that were read. The report that's printed comes from that same check, and any suggestion from a search on those same files.
 
-The proofs cover the calls that return, and take the `unicode` library's word for whether two sign names match. They show that the program follows the method described here, and not that the method suits a real road (see its limits under Queues).
+The proofs cover the calls that return, and take the `unicode` library's word for whether two sign names match. They show that the program follows the method described here, and not that the method suits a real road (see Settled limits).
 
 Only tested:
 - Which problems a failing approach lists. A separate, slow model checks them on random layouts, speeds and tables: each fault of the signs, each hidden station of a queue, each unsurveyed station, the queue's length and the signs that aren't counted. The crest that's blamed is tested on examples.
