@@ -788,3 +788,51 @@ test "a planned cycle that's too short gets no suggestion, and is never changed"
     expect read_file("new") is none
   })
 }
+
+test "each old sign that a new series replaces is taken down, as it was written" with scenarios {
+  var site = busy_road([SideRoad { ..mill_lane(20), signs: posted([(60, "FLAGGER AHEAD")]) }])
+  site.up.signs = posted([
+    (2650, "FLAGGER AHEAD"),
+    (2500, "One Lane Road Ahead"),
+    (2900, "LOOSE GRAVEL"),
+    (1500, "ROAD WORK AHEAD"),
+    (1600, "ROAD WORK AHEAD"),
+    (3200, "FLAGGER AHEAD"),
+  ])
+  with_tool(() => {
+    expect run_on(site, options: "--suggest 50") == failed("""
+      Flat Road
+      720 vehicles an hour arrive, and taking turns can clear 1212. A cycle takes 222 s.
+
+      Eastbound (main road, 45 mph): 1 problem
+        The queue reaches back 925 ft, to station 2075.
+        LOOSE GRAVEL at station 2900 isn't counted: it's not in the table, or comes too late.
+        FLAGGER AHEAD at station 3200 isn't counted: it's not in the table, or comes too late.
+        - Sign too close: ONE LANE ROAD AHEAD at station 2500 is 150 ft before FLAGGER AHEAD. The table needs 350 ft.
+
+      Westbound (main road, 45 mph): ok
+        The queue reaches back 700 ft, to station 4800.
+
+      Mill Lane (side road inside the zone, 25 mph): 3 problems
+        The queue reaches back 50 ft, to side station 70.
+        - Sign missing: ROAD WORK AHEAD.
+        - Sign too close: FLAGGER AHEAD at side station 60 is 40 ft before the stop at side station 20. The table needs 100 ft.
+        - Queue beyond the signs: it ends 10 ft before the first sign, at side station 60. Drivers need 155 ft of warning.
+
+      FAIL: problems on 2 of 3 approaches.
+
+      Suggestion: a zone from station 3000 to 4100, with a cycle of 222 s.
+      Eastbound: take down FLAGGER AHEAD at station 2650.
+      Eastbound: take down One Lane Road Ahead at station 2500.
+      Eastbound: take down ROAD WORK AHEAD at station 1500.
+      Eastbound: take down ROAD WORK AHEAD at station 1600.
+      Eastbound: take down FLAGGER AHEAD at station 3200.
+      Eastbound: set ROAD WORK AHEAD at station 1715.
+      Eastbound: set ONE LANE ROAD AHEAD at station 2300.
+      Eastbound: set FLAGGER AHEAD at station 2650.
+      Mill Lane: take down FLAGGER AHEAD at side station 60.
+      Mill Lane: set ROAD WORK AHEAD at side station 225.
+      Mill Lane: set FLAGGER AHEAD at side station 120.
+      """)
+  })
+}
