@@ -124,7 +124,7 @@ fn model_answer(site: Layout, agency: Tables, step: Step) -> Answer {
 }
 
 // Each approach gets a name of its own, and some speeds lose their row for inside the zone.
-fn random_search(edit rng: Rng) -> (Layout, Tables, Step) {
+pub fn random_search(edit rng: Rng) -> (Layout, Tables, Step) {
   var (site, agency) = random_case(edit rng)
   (site.up.name, site.down.name) = ("Up", "Down")
   for index, edit road in site.side_roads { road.name = "Side {index}" }
