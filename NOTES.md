@@ -19,6 +19,7 @@ None.
 13. `--save` never replaces anything.
 14. In a layout that passes, the signs and sight lines cover the queues of its planned cycle, on every road.
 15. A layout without `cycle_seconds` is checked, and gets its suggestion, at the shortest cycle that clears the traffic.
+16. Doing just what a suggestion prints gives the layout that `--save` writes, and it passes.
 
 ## Other rules
 - A speed with no row of its own in the right table stops the check, with exit code 2. So does a field that isn't known.

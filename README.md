@@ -28,11 +28,15 @@ Only the road's height is traced. Bends, trees, fog and darkness aren't, so a pa
 
     Suggestion: a zone from station 2400 to 3800, with a cycle of 275 s.
     Eastbound: move the flagger back 600 ft, to station 2400.
+    Eastbound: take down ROAD WORK AHEAD at station 1950.
+    ...
     Eastbound: set ROAD WORK AHEAD at station 815.
     ...
     Mill Lane: add a flagger at side station 0.
 
-`--save FILE` writes the suggested layout, for you to edit and check. It refuses a FILE that exists, and writes nothing if there's no suggestion.
+Each approach has its flagger's line, then the old signs to take down, then the new ones to set. An old sign that's replaced is listed in your layout's order and spelling, even if a new one goes at the same station.
+
+`--save FILE` writes the layout that those lines give, for you to edit and check. It refuses a FILE that exists, and writes nothing if there's no suggestion.
 
 **Nobody has checked for room to stand at the suggested stations,** or for room to set a sign. One may be on a bridge, in a junction or where there's no shoulder.
 
@@ -133,8 +137,9 @@ The proofs cover the calls that return, and take the `unicode` library's word fo
 Only tested:
 - Which problems a failing approach lists. A separate, slow model checks them on random layouts, speeds and tables: each fault of the signs, each hidden station of a queue, each unsurveyed station, the queue's length and the signs that aren't counted. The crest that's blamed is tested on examples.
 - How a pair is arranged: which roads get a flagger, which approaches get new signs, and the stations and names of those signs. Also which approaches fail at every pair. A second slow model, which tries every pair, checks these on random layouts.
+- That doing just what a suggestion prints gives the layout that's saved. The printed lines are read back and followed, on random layouts.
 - A crest's sight distance, against the textbook formula.
 - Reading the files, including that no number has a default, on examples and damaged input.
-- The words and numbers that are printed, including the PASS or FAIL line, a suggestion's list of changes, and the road or sign that a refusal names. Also which exit code a pass, a fail or an error gets.
+- The words and numbers that are printed, including the PASS or FAIL line, and the road or sign that a refusal names. Also which exit code a pass, a fail or an error gets.
 
 Checked at run time: numbers against the ranges in src/units.stet and src/tables.stet as they're read, and overflow.

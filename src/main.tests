@@ -318,6 +318,9 @@ test "new signs may stop serving a side road, which then gets its own" with scen
       FAIL: problems on 2 of 4 approaches.
 
       Suggestion: a zone from station 3000 to 4100, with a cycle of 173 s.
+      Eastbound: take down ROAD WORK AHEAD at station 1500.
+      Eastbound: take down ONE LANE ROAD AHEAD at station 2100.
+      Eastbound: take down FLAGGER AHEAD at station 2600.
       Eastbound: set ROAD WORK AHEAD at station 1140.
       Eastbound: set ONE LANE ROAD AHEAD at station 1490.
       Eastbound: set FLAGGER AHEAD at station 2490.
@@ -366,14 +369,21 @@ test "a junction that the suggested zone covers is inside it" with scenarios {
       {knoll_road_report}
 
       Suggestion: a zone from station 3000 to 4400, with a cycle of 279 s.
+      Eastbound: take down ROAD WORK AHEAD at station 1500.
+      Eastbound: take down ONE LANE ROAD AHEAD at station 2100.
+      Eastbound: take down FLAGGER AHEAD at station 2600.
       Eastbound: set ROAD WORK AHEAD at station 1465.
       Eastbound: set ONE LANE ROAD AHEAD at station 2300.
       Eastbound: set FLAGGER AHEAD at station 2650.
       Westbound: move the flagger back 300 ft, to station 4400.
+      Westbound: take down ROAD WORK AHEAD at station 5600.
+      Westbound: take down ONE LANE ROAD AHEAD at station 5000.
+      Westbound: take down FLAGGER AHEAD at station 4500.
       Westbound: set ROAD WORK AHEAD at station 5635.
       Westbound: set ONE LANE ROAD AHEAD at station 5100.
       Westbound: set FLAGGER AHEAD at station 4750.
       Pit Lane: add a flagger at side station 0.
+      Pit Lane: take down ROAD WORK AHEAD at side station 300.
       Pit Lane: set ROAD WORK AHEAD at side station 280.
       Pit Lane: set FLAGGER AHEAD at side station 100.
       """)
@@ -755,15 +765,22 @@ test "a suggestion is set out for the planned cycle, and saved with it" with sce
 
       Suggestion: a zone from station 2400 to 3800, with a cycle of 420 s.
       Eastbound: move the flagger back 600 ft, to station 2400.
+      Eastbound: take down ROAD WORK AHEAD at station 1950.
+      Eastbound: take down ONE LANE ROAD AHEAD at station 2300.
+      Eastbound: take down FLAGGER AHEAD at station 2650.
       Eastbound: set ROAD WORK AHEAD at station 190.
       Eastbound: set ONE LANE ROAD AHEAD at station 1190.
       Eastbound: set FLAGGER AHEAD at station 2050.
+      Westbound: take down ONE LANE ROAD AHEAD at station 5100.
+      Westbound: take down ROAD WORK AHEAD at station 4650.
+      Westbound: take down FLAGGER AHEAD at station 4200.
       Westbound: set ROAD WORK AHEAD at station 5435.
       Westbound: set ONE LANE ROAD AHEAD at station 4500.
       Westbound: set FLAGGER AHEAD at station 4150.
       Mill Lane: add a flagger at side station 0.
       Mill Lane: set ROAD WORK AHEAD at side station 255.
       Mill Lane: set FLAGGER AHEAD at side station 100.
+      Quarry Road: take down ROAD WORK AHEAD at side station 300.
       Quarry Road: set ROAD WORK AHEAD at side station 305.
       Farm Lane: add a flagger at side station 0.
       Farm Lane: set ROAD WORK AHEAD at side station 205.

@@ -1,7 +1,7 @@
 // Puts an outcome, and a suggestion, into words.
 import ./approaches { Approach, Signing, Spot, Track }
 import ./check { Checked, Outcome, Problem }
-import ./layout { Direction, Layout }
+import ./layout { Direction, Layout, Sign }
 import ./queues { Flow }
 import ./sight { Block }
 import ./signs { Fault, Placed }
@@ -153,7 +153,7 @@ fn changes(given: Layout, found: Layout, outcome: Outcome) -> List<Text> {
     }
 
     if road.signs != before.signs {
-      lines.append(new_series(outcome.checked[2 + index].approach))
+      lines.append(new_series(before.signs, outcome.checked[2 + index].approach))
     }
   }
 
@@ -167,13 +167,19 @@ fn main_road_changes(before: Direction, after: Direction, approach: Approach) ->
     lines.push("{after.name}: move the flagger back {feet} ft, to {station(:main, after.flagger)}.")
   }
 
-  if after.signs != before.signs { lines.append(new_series(approach)) }
+  if after.signs != before.signs { lines.append(new_series(before.signs, approach)) }
   lines
 }
 
-// A new series is all that's counted on its road, and is listed in driving order.
-fn new_series(approach: Approach) -> List<Text> {
-  approach.signing.placed.map(sign => "{approach.name}: set {posted(sign, approach.signing)}.")
+// A new series replaces every old sign that its row names. So it's all that's counted on its road,
+// and is listed in driving order.
+fn new_series(old_signs: [Sign], approach: Approach) -> List<Text> {
+  signing = approach.signing
+  taken_down = old_signs.filter(sign => signing.row.names(sign.sign)).map(sign => {
+    "{approach.name}: take down {sign.sign} at {station(approach.own_road(), sign.at)}."
+  })
+
+  taken_down + signing.placed.map(sign => "{approach.name}: set {posted(sign, signing)}.")
 }
 
 fn station(road: approaches.Road, number: Int) -> Text {

@@ -1,5 +1,4 @@
 // Sets out a fresh series of signs, as close together as the row and the queue allow.
-import unicode
 import ./layout { Sign }
 import ./profile { Ruler }
 import ./safety
@@ -92,6 +91,5 @@ fn fresh(row: Row, ruler: Ruler, queue_ft: Int) -> List<Sign>? {
 // Puts a fresh series in place of the posted signs that the row names, and keeps the others.
 pub fn replace(posted: [Sign], row: Row, ruler: Ruler, queue_ft: Int) -> List<Sign>? {
   signs = try fresh(row, ruler, queue_ft)
-  names = row.signs.map(spacing => unicode.name_key(spacing.sign))
-  posted.filter(sign => not names.has(unicode.name_key(sign.sign))) + signs
+  posted.filter(sign => not row.names(sign.sign)) + signs
 }

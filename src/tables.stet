@@ -43,6 +43,12 @@ pub data Row {
   warning_sign: Name? = none,  // which of them that is, if not just the first that's passed
 }
 
+// Whether this is one of the row's signs.
+pub fn Row.names(self, sign: Name) -> Bool {
+  key = unicode.name_key(sign)
+  @signs.any(spacing => unicode.name_key(spacing.sign) == key)
+}
+
 // Whether `warning_ft` may be measured from the sign at this index of the series.
 pub fn Row.warns_of_queue(self, rank: Size) -> Bool {
   require rank < @signs.size
@@ -90,9 +96,7 @@ pub fn Tables.refuse_unknown_warning_sign(self) {
   for kind in RoadKind.all {
     for row in @rows(kind) {
       name = row.warning_sign else continue
-      if not row.signs.any(spacing => unicode.name_key(spacing.sign) == unicode.name_key(name)) {
-        fail UnknownWarningSign { kind, mph: row.mph, name }
-      }
+      if not row.names(name) { fail UnknownWarningSign { kind, mph: row.mph, name } }
     }
   }
 }
