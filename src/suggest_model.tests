@@ -6,16 +6,20 @@ import random { Rng }
 import ./check { Problem }
 import ./layout { Layout, Sign }
 import ./model { random_case, with_random_cycle }
+import ./report
 import ./suggest { Step }
 import ./tables { Row, Tables }
 
+// `no_pair` holds the lines that say why.
 type Answer = found(Layout) | overloaded | no_pair(List<Text>)
 
 fn answer(site: Layout, agency: Tables, step: Step) -> Answer {
-  match suggest.find(site, agency, step) {
+  suggestion = suggest.find(site, agency, step)
+  match suggestion {
     :found(found, _) => :found(found)
     :overloaded => :overloaded
-    :no_pair(names) => :no_pair(names.map(name => "{name}"))
+    :no_pair(_) =>
+      :no_pair(report.advice(site, suggestion).trim().lines()[1..].map(line => "{line}"))
   }
 }
 
@@ -107,9 +111,10 @@ fn model_answer(site: Layout, agency: Tables, step: Step) -> Answer {
   if given.flow.cycle_seconds is none { return :overloaded }
 
   var passing = List<(Int, Int, Layout)>()
-  var never_passed = given.checked.map(one => "{one.approach.name}")
+  var never_passed = given.checked.map(one => "{one.approach.name}"), covered = Set<Int>()
   for up_ft in moves(site, site.up.flagger, -1, step) {
     for down_ft in moves(site, site.down.flagger, 1, step) {
+      for at in site.up.flagger - up_ft..=site.down.flagger + down_ft { covered.add(at) }
       trial = arranged(site, agency, up_ft, down_ft) else continue
       outcome = check.run(trial, agency)
       if outcome.passes() { passing.push((up_ft + down_ft, up_ft, trial)) }
@@ -119,8 +124,25 @@ fn model_answer(site: Layout, agency: Tables, step: Step) -> Answer {
     }
   }
 
-  best = passing.min_by(pair => (pair.0, pair.1)) else return :no_pair(never_passed)
-  :found(best.2)
+  if passing.min_by(pair => (pair.0, pair.1)) is some(best) { return :found(best.2) }
+
+  var lines = never_passed.map(name => "{name}: fails at every pair.")
+  for road in site.side_roads {
+    if covered.has(road.junction) and agency.side_road_inside.all(row => row.mph != road.mph) {
+      lines.push(
+        "{road.name}: pairs that cover its junction were skipped, since side_road_inside has no "
+          + "row for {road.mph} mph."
+      )
+    }
+  }
+
+  if site.cycle_seconds is not none
+      and model_answer(Layout { ..site, cycle_seconds: none }, agency, step) is :found(other) {
+    seconds = check.run(other, agency).flow.cycle_seconds else panic("it passes")
+    lines.push("Without the planned cycle, a pair passes at a cycle of {seconds} s.")
+  }
+
+  :no_pair(lines)
 }
 
 // Each approach gets a name of its own, and some speeds lose their row for inside the zone.
@@ -178,10 +200,25 @@ test "the random searches end in every way" {
       :found(found) =>
         "{found.up.flagger < site.up.flagger} {found.down.flagger > site.down.flagger}"
       :overloaded => "overloaded"
-      :no_pair(names) => if names.is_empty() { "nobody named" } else { "some named" }
+      :no_pair(lines) => if lines.any(line => line.ends_with("fails at every pair.")) {
+        "some named"
+      } else {
+        "nobody named"
+      }
     })
   }
 
   moved: List<Text> = ["false false", "true false", "false true", "true true"]
   expect ends == Set.of(moved + ["overloaded", "nobody named", "some named"])
+}
+
+test "some of them are held back by a missing row, and some by their planned cycle" {
+  var rng = random.new(1), said = ""
+  for _ in 0..300 {
+    (site, agency, step) = random_search(edit rng)
+    planned = with_random_cycle(edit rng, site, agency)
+    if answer(planned, agency, step) is :no_pair(lines) { said.add(lines.join("\n")) }
+  }
+
+  expect said.contains("has no row") and said.contains("Without the planned cycle")
 }
