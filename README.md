@@ -47,14 +47,21 @@ Each main flagger stays, or moves away from the zone by a multiple of STEP to a 
 - The main road's signs are settled, and then the side roads'. An approach keeps its signs if there's no fault with them or with its queue's warning. Otherwise one of each sign in its own road's row replaces the old signs that the row names.
 - Each new gap starts at `min_ft`. If the queue needs more warning, the gap after the warning sign widens by just enough, up to its `max_ft`, then the next toward the stop, and so on.
 
+When no pair passes, it names each approach that fails at every pair. It then points out what in your own input may be the obstacle:
+
+    Quarry Road: pairs that cover its junction were skipped, since side_road_inside has no row for 30 mph.
+    Without the planned cycle, a pair passes at a cycle of 275 s.
+
+The first is given for each such road whose junction any allowed pair covers, whatever else is wrong with that pair. The second gives the cycle of the suggestion that you'd get with no `cycle_seconds`, if there is one. That layout isn't saved. A lane that's overloaded as it stands gets neither line.
+
 These are **never tried,** so a layout may exist that passes when there's no suggestion, or with less change:
 - moving a main flagger toward the work, between steps, or off the profile
 - moving a side road's flagger, or adding one anywhere but side station 0
 - any other spacing, a repeated sign, or moving signs that have no fault, even so that they'd serve a side road
 - taking down a side road's signs so that the main road's serve it
-- changing a speed, a count, a profile, the planned cycle or the tables, or closing a side road.
+- changing a speed, a count, a profile or the tables, planning another cycle, or closing a side road.
 
-Three miles of survey with ten side roads take about a second at a step of 50, even when nothing passes. Halving the step can take four times as long.
+Three miles of survey with ten side roads take about a second at a step of 50, even when nothing passes. Halving the step can take four times as long. If nothing passes at a planned cycle, the search runs again without it.
 
 ## The layout
 Both files are JSON, so start from a copy of the examples. A *station* is a position along the road in whole feet: 24+50 is `2450`. Fields marked ? may be left out.
@@ -136,7 +143,7 @@ The proofs cover the calls that return, and take the `unicode` library's word fo
 
 Only tested:
 - Which problems a failing approach lists. A separate, slow model checks them on random layouts, speeds and tables: each fault of the signs, each hidden station of a queue, each unsurveyed station, the queue's length and the signs that aren't counted. The crest that's blamed is tested on examples.
-- How a pair is arranged: which roads get a flagger, which approaches get new signs, and the stations and names of those signs. Also which approaches fail at every pair. A second slow model, which tries every pair, checks these on random layouts.
+- How a pair is arranged: which roads get a flagger, which approaches get new signs, and the stations and names of those signs. Also which approaches fail at every pair, and the lines about a missing row or a planned cycle. A second slow model, which tries every pair, checks these on random layouts.
 - That doing just what a suggestion prints gives the layout that's saved. The printed lines are read back and followed, on random layouts.
 - A crest's sight distance, against the textbook formula.
 - Reading the files, including that no number has a default, on examples and damaged input.

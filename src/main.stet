@@ -81,11 +81,14 @@ fn run(options: Options) -> Exit {
     }
   }
 
-  // All that's ever written is the suggested layout, and only under a name that's free.
+  // All that's ever written is the suggestion for the layout as it was read, planned cycle and all,
+  // and only under a name that's free.
   claim never uses files except [files.read, io.save_new]
   claim before io.save_new(_, contents, _) {
-    any suggest.find(_, _, _) returned suggestion {
-      suggestion is :found(found, _) and contents == found.file_text().bytes
+    any suggest.find(given, _, _) returned suggestion {
+      (any load<Layout>(_) returned loaded { loaded == given })
+        and suggestion is :found(found, _)
+        and contents == found.file_text().bytes
     }
   }
 

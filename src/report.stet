@@ -5,7 +5,7 @@ import ./layout { Direction, Layout, Sign }
 import ./queues { Flow }
 import ./sight { Block }
 import ./signs { Fault, Placed }
-import ./suggest { Suggestion }
+import ./suggest { Obstacles, Suggestion }
 import ./tables { RoadKind }
 
 pub fn text(title: Str, outcome: Outcome) -> Text {
@@ -133,11 +133,25 @@ pub fn advice(given: Layout, suggestion: Suggestion) -> Text {
     :found(found, _) if found == given => ["Suggestion: change nothing."]
     :found(found, outcome) => changes(given, found, outcome)
     :overloaded => ["No suggestion: the lane is overloaded."]
-    :no_pair(never_passed) => ["No suggestion: no pair of flagger stations passes."]
-      + never_passed.map(name => "{name}: fails at every pair.")
+    :no_pair(obstacles) => why_no_pair(obstacles)
   }
 
   "\n" + lines.join("\n") + "\n"
+}
+
+fn why_no_pair(obstacles: Obstacles) -> List<Text> {
+  var lines: List<Text> = ["No suggestion: no pair of flagger stations passes."]
+  for name in obstacles.never_passed { lines.push("{name}: fails at every pair.") }
+  for road in obstacles.rowless {
+    reason = "side_road_inside has no row for {road.mph} mph"
+    lines.push("{road.name}: pairs that cover its junction were skipped, since {reason}.")
+  }
+
+  if obstacles.unplanned_seconds is some(cycle) {
+    lines.push("Without the planned cycle, a pair passes at a cycle of {cycle} s.")
+  }
+
+  lines
 }
 
 fn changes(given: Layout, found: Layout, outcome: Outcome) -> List<Text> {

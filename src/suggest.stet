@@ -1,19 +1,26 @@
 // Searches for the passing layout whose main flaggers have moved least.
 import ./check { Outcome }
-import ./layout { Layout }
+import ./layout { Layout, SideRoad }
 import ./pairs
 import ./profile { Heading }
 import ./promises
 import ./queues
 import ./recheck { Checker }
 import ./safety
-import ./tables { Tables }
+import ./tables { CycleSeconds, Tables }
 import ./units { Name, Station }
 
 // A flagger moves by a multiple of this many feet.
 pub type Step = Int where 10 <= it <= 1000
 
-pub type Suggestion = found(Layout, Outcome) | overloaded | no_pair(never_passed: List<Name>)
+pub type Suggestion = found(Layout, Outcome) | overloaded | no_pair(Obstacles)
+
+// What stands in the way when no pair passes.
+pub data Obstacles {
+  never_passed: List<Name>,
+  rowless: List<SideRoad>,           // pairs that cover these junctions were skipped
+  unplanned_seconds: CycleSeconds?,  // the suggestion's cycle, if there's one without the plan
+}
 
 spec fn is_nearest_first(stations: [Station], heading: Heading) -> Bool {
   every near in 0..stations.size {
@@ -179,7 +186,26 @@ pub fn find(site: Layout, agency: Tables, step: Step) -> Suggestion {
     if not has_passed[index] { never_passed.push(name) }
   }
 
-  :no_pair(never_passed)
+  :no_pair(Obstacles {
+    never_passed,
+    rowless: rowless_roads(site, agency, ups[ups.size - 1], downs[downs.size - 1]),
+    unplanned_seconds: unplanned_seconds(site, agency, step),
+  })
+}
+
+// The side roads that join between these stations, and have no row for inside the zone.
+fn rowless_roads(site: Layout, agency: Tables, up: Station, down: Station) -> List<SideRoad> {
+  site.side_roads.filter(road => {
+    up <= road.junction <= down and not agency.side_road_inside.any(row => row.mph == road.mph)
+  })
+}
+
+fn unplanned_seconds(site: Layout, agency: Tables, step: Step) -> CycleSeconds? {
+  proved require safety.has_every_row(site, agency)
+
+  if site.cycle_seconds is none { return none }
+  :found(_, outcome) = find(Layout { ..site, cycle_seconds: none }, agency, step) else return none
+  outcome.flow.cycle_seconds
 }
 
 // If a layout is said to pass, the check neither refuses it nor fails it.

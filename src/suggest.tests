@@ -38,7 +38,8 @@ test "no zone is suggested that's too long for the planned cycle to clear" {
   site.cycle_seconds = 275
   expect zone(site, 50) == (2400, 3800)
   site.cycle_seconds = each(274, 176)
-  expect find(site, sample_tables(), 50) is :no_pair(names) and names == ["Eastbound"]
+  expect find(site, sample_tables(), 50) is :no_pair(obstacles)
+    and obstacles == Obstacles { never_passed: ["Eastbound"], rowless: [], unplanned_seconds: 275 }
   site.cycle_seconds = 175
   expect find(site, sample_tables(), 50) is :overloaded
 }
@@ -47,7 +48,8 @@ test "only the approaches that passed at no pair are named" {
   var site = ridge_road()
   short = SideRoad { ..side_road(6000), name: "Short Lane", profile: [(0, 100.0), (154, 100.0)] }
   site.side_roads.push(short)
-  expect find(site, sample_tables(), 200) is :no_pair(names) and names == ["Short Lane"]
+  expect find(site, sample_tables(), 200) is :no_pair(obstacles)
+    and obstacles.never_passed == ["Short Lane"]
 }
 
 // No sign of the lane's own is enough, and the first westbound one is beyond its junction. Moving
