@@ -95,6 +95,33 @@ spec fn is_settled(
   not passes_at(site, agency, up, down) or (best is some(found) and is_no_worse(found, up, down))
 }
 
+spec fn may_be_covered(site: Layout, step: Int, junction: Int) -> Bool {
+  (any up: Station { promises.may_stand(site, :up, step, up) and up <= junction })
+    and any down: Station {
+      promises.may_stand(site, :down, step, down) and junction <= down
+    }
+}
+
+// With no plan, this is the cycle of a layout that could be suggested. It's none only if there was
+// no plan anyway, or no pair passes without it.
+spec fn is_unplanned_cycle(site: Layout, agency: Tables, step: Int, seconds: Int?) -> Bool {
+  opaque
+
+  if site.cycle_seconds is none { return seconds is none }
+  plain = Layout { ..site, cycle_seconds: none }
+  if seconds is not none {
+    return any found: Layout {
+      is_suggestible(plain, agency, step, found) and safety.is_cycle(found, agency.queues, seconds)
+    }
+  }
+
+  every up: Station, down: Station {
+    if promises.may_stand(plain, :up, step, up) and promises.may_stand(plain, :down, step, down) {
+      not passes_at(plain, agency, up, down)
+    }
+  }
+}
+
 proof fn nothing_farther_passes(site: Layout, agency: Tables, up: Int, down: Int) {
   require promises.is_hopeless(site, agency, up, down)
 
@@ -108,7 +135,10 @@ pub fn find(site: Layout, agency: Tables, step: Step) -> Suggestion {
 
   // A suggestion passes, keeps the whole zone, and changes nothing but flaggers and signs.
   claim if result is :found(found, outcome) {
-    is_suggestible(site, agency, step, found) and outcome.passes()
+    is_suggestible(site, agency, step, found)
+      and outcome.passes()
+      and outcome.flow.cycle_seconds is some(cycle)
+      and safety.is_cycle(found, agency.queues, cycle)
   }
 
   // If any pair passes, there's a suggestion, and no such pair is better.
@@ -121,6 +151,20 @@ pub fn find(site: Layout, agency: Tables, step: Step) -> Suggestion {
   }
 
   claim (result is :overloaded) == safety.is_cycle(site, agency.queues, none)
+
+  // A missing row is pointed out for just the roads that it costs a pair.
+  claim if result is :no_pair(obstacles) {
+    every road in site.side_roads {
+      obstacles.rowless.has(road)
+        == (safety.row_for(agency.side_road_inside, road.mph) is none
+          and may_be_covered(site, step, road.junction))
+    }
+  }
+
+  // The planned cycle is blamed if any pair passes without it, and only for a layout that does.
+  claim if result is :no_pair(obstacles) {
+    is_unplanned_cycle(site, agency, step, obstacles.unplanned_seconds)
+  }
 
   if queues.flow(site, agency.queues).cycle_seconds is none {
     proof pairs.widening_mends_nothing(site, site, agency, none)
@@ -202,6 +246,8 @@ fn rowless_roads(site: Layout, agency: Tables, up: Station, down: Station) -> Li
 
 fn unplanned_seconds(site: Layout, agency: Tables, step: Step) -> CycleSeconds? {
   proved require safety.has_every_row(site, agency)
+
+  claim is_unplanned_cycle(site, agency, step, result)
 
   if site.cycle_seconds is none { return none }
   :found(_, outcome) = find(Layout { ..site, cycle_seconds: none }, agency, step) else return none
