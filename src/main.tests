@@ -993,3 +993,35 @@ test "a planned cycle isn't blamed if no pair passes without it either" with sce
       """)
   })
 }
+
+test "a side road needs its own row's signs while the main road lacks any" with scenarios {
+  farm = SideRoad { ..side_road(2000), name: "Farm Road", vph: 20 }
+  var site = busy_road([farm, SideRoad { ..farm, name: "Quarry Road", junction: 5100 }])
+  site.up.signs = posted([(2100, "ONE LANE ROAD AHEAD"), (2600, "FLAGGER AHEAD")])
+  site.down.signs = []
+  with_tool(() => {
+    expect run_on(site) == failed("""
+      Flat Road
+      740 vehicles an hour arrive, and taking turns can clear 1310. A cycle takes 150 s.
+
+      Eastbound (main road, 45 mph): 2 problems
+        The queue reaches back 675 ft, to station 2325.
+        - Sign missing: ROAD WORK AHEAD.
+        - Queue too near the signs: it ends 225 ft after the first sign, at station 2100. Drivers need 360 ft of warning.
+
+      Westbound (main road, 45 mph): 1 problem
+        The queue reaches back 500 ft, to station 4600.
+        - No warning: this approach needs ROAD WORK AHEAD, then ONE LANE ROAD AHEAD, then FLAGGER AHEAD.
+
+      Farm Road (side road outside the zone, 25 mph): 1 problem
+        The queue reaches back 675 ft, to station 2325.
+        - No warning: this approach needs ROAD WORK AHEAD.
+
+      Quarry Road (side road outside the zone, 25 mph): 1 problem
+        The queue reaches back 500 ft, to station 4600.
+        - No warning: this approach needs ROAD WORK AHEAD.
+
+      FAIL: problems on 4 of 4 approaches.
+      """)
+  })
+}
