@@ -99,6 +99,23 @@ spec fn stands_for(approach: Approach, road: SideRoad, site: Layout) -> Bool {
     }
 }
 
+// Any sign that the approach lacks is one of this side road's own row, and so counts if it's set
+// there.
+spec fn lacks_only_own_signs(
+  approach: Approach,
+  road: SideRoad,
+  site: Layout,
+  agency: Tables,
+) -> Bool {
+  opaque
+
+  signing = approach.signing
+  every rank in 0..signing.row.signs.size {
+    signing.placed.any(sign => sign.rank == rank)
+      or (safety.side_drive(site, agency, road) is some(own) and signing.row == own.row)
+  }
+}
+
 pub fn list(site: Layout, agency: Tables, cycle: CycleSeconds?) -> List<Approach> {
   proved require safety.has_no_stray_flagger(site)
 
@@ -108,6 +125,13 @@ pub fn list(site: Layout, agency: Tables, cycle: CycleSeconds?) -> List<Approach
       and result[0].name == site.up.name
       and result[1].name == site.down.name
       and every index, road in site.side_roads { stands_for(result[2 + index], road, site) }
+  }
+
+  // No side road is asked for a sign that can't help it.
+  claim if succeeds {
+    every index, road in site.side_roads {
+      lacks_only_own_signs(result[2 + index], road, site, agency)
+    }
   }
 
   claim if succeeds { (result[0].queue_end is none) == (cycle is none) }
@@ -197,6 +221,8 @@ fn Scene.side_road_inside(self, road: SideRoad) -> Approach {
     safety.lists_its_warning_sign(result.signing.row)
   }
 
+  claim if succeeds { lacks_only_own_signs(result, road, @site, @agency) }
+
   row = @agency.row(:side_road_inside, road.mph)
   track = Track { road: :side, ruler: Ruler { end: road.flagger else 0, heading: :down } }
   end: End = if road.flagger is none { :open_lane } else { :flagger }
@@ -226,6 +252,8 @@ fn Scene.side_road_outside(self, road: SideRoad, heading: Heading) -> Approach {
   claim if succeeds and safety.lists_every_warning_sign(@agency) {
     safety.lists_its_warning_sign(result.signing.row)
   }
+
+  claim if succeeds { lacks_only_own_signs(result, road, @site, @agency) }
 
   row = @agency.row(:side_road_outside, road.mph)
   through = @main_road(heading)

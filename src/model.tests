@@ -273,8 +273,7 @@ fn side_verdict(site: Layout, agency: Tables, road: SideRoad) -> Verdict {
   (whole, queue_ft) = main_drive(site, agency, (road.junction - site.up.flagger).sign())
   rest = Drive { ..whole, joined_ft: (road.junction - whole.stop).abs() }
   is_blocked = (queue_ft else 999) >= rest.joined_ft
-  meets_all =
-    Set.of(rest.signs_met().map(met => met.0)) == Set.of(whole.signs_met().map(met => met.0))
+  meets_all = Set.of(rest.signs_met().map(met => met.0)).size == whole.row.signs.size
   if meets_all and not is_blocked and side.signs_met().is_empty() {
     var served = Verdict { ..rest.verdict(queue_ft), uncounted: side.uncounted() }
     side.look(edit served, 0, false)
