@@ -20,6 +20,7 @@ None.
 14. In a layout that passes, the signs and sight lines cover the queues of its planned cycle, on every road.
 15. A layout without `cycle_seconds` is checked, and gets its suggestion, at the shortest cycle that clears the traffic.
 16. Doing just what a suggestion prints gives the layout that `--save` writes, and it passes.
+17. A side road is never told that it needs a sign that wouldn't count on that road.
 
 ## Other rules
 - A speed with no row of its own in the right table stops the check, with exit code 2. So does a field that isn't known.
@@ -38,7 +39,7 @@ None.
 - A junction at a flagger's station is inside the zone. A flagger on a side road outside the zone is refused as input, and the message names the first such road.
 - A refusal gives the line at fault, unless it's for a rule that spans a whole file or both files.
 - All the traffic of a side road outside the zone is taken to turn toward the work, and lengthens that side's queue. Its sight lines along the main road are traced from the junction on, at the main road's sight distance, and never around the corner.
-- Such a road is judged by the main road's signs if its drivers pass a copy of each, the queue stops short of the junction, and it has no counted signs of its own. A sign right at the junction isn't passed. It then follows the main road's row for its `warning_ft` and `warning_sign`.
+- Such a road is judged by the main road's signs if its drivers pass a copy of every sign in the main road's row, the queue stops short of the junction, and it has no counted signs of its own. A sign right at the junction isn't passed. It then follows the main road's row for its `warning_ft` and `warning_sign`.
 - Otherwise it needs the `side_road_outside` signs. If the main road's queue reaches the junction, the side road gets a queue of its own, which its signs and sight lines have to cover. The report measures that queue from the main road's flagger.
 - A suggested sign may stand beyond the profile, since signs aren't traced. An approach fails at a pair where a new sign's station would be too large for a layout to hold.
 - A new series replaces every old sign that its row names, even one that stood past the flagger. In a saved layout it comes after the signs that stay.

@@ -122,6 +122,7 @@ src/safety.stet says what a safe layout is, in terms of the two input files and 
   - it has a flagger, if it's a side road inside the zone.
 
   NOTES.md says which signs, queue and ground apply to a side road outside the zone. That choice is proved too.
+- **The signs that are asked for.** Any sign that a side road lacks is one of its own row's. Putting that into the report's lines is only tested.
 - **The traffic.** A layout never passes unless its cycle is one that the agency allows, and clears all the counted traffic, side roads included. That's the planned cycle, or else the shortest that will do. It has time for every changeover, and every drive from a flagger through the zone. On every road, the queues that are checked are that cycle's, with exactly the length given under Queues. The surge lengthens those queues, but isn't part of the traffic that the cycle has to clear.
 - **The refusals.** The check refuses a layout exactly when one of its approach speeds has no row in the right table, a side road outside the zone has a flagger, its `cycle_seconds` isn't from 1 to the tables' longest, or any row's `warning_sign` isn't one of its signs.
 - **The ground.** Each height is on the straight grade between two surveyed points, rounded down to 0.001 ft.

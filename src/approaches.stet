@@ -110,10 +110,8 @@ spec fn lacks_only_own_signs(
   opaque
 
   signing = approach.signing
-  every rank in 0..signing.row.signs.size {
-    signing.placed.any(sign => sign.rank == rank)
-      or (safety.side_drive(site, agency, road) is some(own) and signing.row == own.row)
-  }
+  safety.has_every_sign(signing.placed, signing.row)
+    or (safety.side_drive(site, agency, road) is some(own) and signing.row == own.row)
 }
 
 pub fn list(site: Layout, agency: Tables, cycle: CycleSeconds?) -> List<Approach> {
@@ -153,6 +151,9 @@ pub fn list(site: Layout, agency: Tables, cycle: CycleSeconds?) -> List<Approach
   for done, road in site.side_roads {
     invariant all.size == 2 + done
     invariant every index in 0..done { stands_for(all[2 + index], site.side_roads[index], site) }
+    invariant every index in 0..done {
+      lacks_only_own_signs(all[2 + index], site.side_roads[index], site, agency)
+    }
 
     // The prover can find this by itself, but only with its longer search.
     invariant if safety.lists_every_warning_sign(agency) {
@@ -287,7 +288,7 @@ fn Scene.side_road_outside(self, road: SideRoad, heading: Heading) -> Approach {
     and is_clear(approach.legs[0], @agency.heights)
       == main.is_clear(min(whole.length_ft, junction_ft), whole.stopped_ft, true)
 
-  misses_a_sign = through.signing.placed.any(sign => not passed.any(seen => seen.rank == sign.rank))
+  misses_a_sign = not has_every_sign(passed, through.signing.row)
   is_blocked = not (through.queue_end is some(end) and end.to_go_ft < junction_ft)
   if misses_a_sign or is_blocked or not own_signing.placed.is_empty() {
     approach.signing = own_signing
@@ -352,6 +353,12 @@ fn signing_on(track: Track, posted: [Sign], row: Row) -> Signing {
     row,
     placed: posted.filter_map(sign => signs.place(sign, track.ruler, row.signs)),
   }
+}
+
+fn has_every_sign(met: [Placed], row: Row) -> Bool {
+  claim result == safety.has_every_sign(met, row)
+
+  every rank in 0..row.signs.size { met.any(sign => sign.rank == rank) }
 }
 
 fn uncounted_on(track: Track, posted: [Sign], row: Row) -> List<Sign> {

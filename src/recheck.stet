@@ -9,7 +9,7 @@ import ./safety { Drive }
 import ./sightlines { Sightlines }
 import ./signs { Placed }
 import ./stops { Stop }
-import ./tables { CycleSeconds, Tables }
+import ./tables { CycleSeconds, Row, Tables }
 
 pub type Checker { up: Sightlines, down: Sightlines, sides: List<Sightlines> }
 

@@ -136,6 +136,13 @@ pub spec fn Drive.counted(self, posted: [Sign]) -> [Placed] {
   posted.filter_map(sign => signs.counts_as(sign, @ruler, @row.signs))
 }
 
+// These include a copy of every sign in the row.
+pub spec fn has_every_sign(met: [Placed], row: Row) -> Bool {
+  opaque
+
+  every rank in 0..row.signs.size { met.any(sign => sign.rank == rank) }
+}
+
 // The signs are as the row asks, and one that warns of the queue is far enough before it.
 pub spec fn Drive.is_warned(self, met: [Placed], queue: Int) -> Bool {
   signs.follow_series(met, @row.signs) and any sign in met {
@@ -198,9 +205,8 @@ pub spec fn side_road_is_safe(site: Layout, agency: Tables, road: SideRoad, cycl
   if not side.is_clear(side.row.sight_ft, 0, false) { return false }
 
   own_signs = side.counted(road.signs)
-  main_signs = main.counted(direction(site, heading).signs)
-  passed = main_signs.filter(sign => sign.feet < junction_ft)
-  if own_signs.is_empty() and main_signs.all(sign => passed.any(seen => seen.rank == sign.rank)) {
+  passed = main.counted(direction(site, heading).signs).filter(sign => sign.feet < junction_ft)
+  if own_signs.is_empty() and has_every_sign(passed, main.row) {
     return main.is_warned(passed, queue)
   }
 

@@ -116,15 +116,12 @@ proof fn side_road_verdict(
     posted = safety.direction(site, heading).signs
     junction_ft = (road.junction - main.ruler.end).abs()
     a_whole_series_misses_no_sign(
-      main,
-      posted,
+      main.row,
       main.counted(posted).filter(sign => sign.feet < junction_ft),
     )
   }
 }
 
-proof fn a_whole_series_misses_no_sign(drive: Drive, posted: [Sign], passed: [Placed]) {
-  claim if signs.follow_series(passed, drive.row.signs) {
-    drive.counted(posted).all(sign => passed.any(seen => seen.rank == sign.rank))
-  }
+proof fn a_whole_series_misses_no_sign(row: Row, passed: [Placed]) {
+  claim if signs.follow_series(passed, row.signs) { safety.has_every_sign(passed, row) }
 }
