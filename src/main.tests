@@ -1025,3 +1025,25 @@ test "a side road needs its own row's signs while the main road lacks any" with 
       """)
   })
 }
+
+fn repeated_name(name: Str) -> CommandResult {
+  refused("layout: each approach needs a name of its own, and {name} repeats an earlier one")
+}
+
+test "two side roads with one name are refused" with scenarios {
+  farm = SideRoad { ..side_road(6000), name: "Farm Road", vph: 20 }
+  mill = SideRoad { ..mill_lane(20), signs: [] }
+  site = busy_road([mill, farm, SideRoad { ..mill, name: "Mill LANE ", flagger: none }])
+  with_tool(() => {
+    expect run_on(site, options: each("", "--suggest 50 --save new")) == repeated_name("Mill LANE ")
+    expect read_file("new") is none
+  })
+}
+
+test "directions count too, and the first name that repeats is given" with scenarios {
+  (names, first) =
+    each((["A", "a", "B", "B"], "a"), (["A", "B", "b", "a"], "b"), (["A", "B", "C", "a"], "a"))
+  var site = busy_road([quiet_road(names[2], 100), quiet_road(names[3], 6000)])
+  (site.up.name, site.down.name) = (names[0], names[1])
+  with_tool(() => { expect run_on(site) == repeated_name(first) })
+}
