@@ -1,4 +1,5 @@
 // Judges each approach by itself, and the layout by all of them.
+import unicode
 import ./approaches { Approach, Leg, Spot, Track, is_clear, is_safe }
 import ./layout { Layout }
 import ./queues { Flow }
@@ -56,6 +57,16 @@ pub fn run(site: Layout, agency: Tables) -> Outcome {
       and every index, road in site.side_roads {
         result.checked[2 + index].approach.name == road.name
       }
+  }
+
+  // A name in a report means just one approach.
+  claim if succeeds {
+    every later, one in result.checked {
+      every earlier in 0..later {
+        unicode.name_key(result.checked[earlier].approach.name)
+          != unicode.name_key(one.approach.name)
+      }
+    }
   }
 
   claim if succeeds {
