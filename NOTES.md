@@ -21,6 +21,7 @@ None.
 15. A layout without `cycle_seconds` is checked, and gets its suggestion, at the shortest cycle that clears the traffic.
 16. Doing just what a suggestion prints gives the layout that `--save` writes, and it passes.
 17. A side road is never told that it needs a sign that wouldn't count on that road.
+18. A name in a report or a suggestion means just one approach.
 
 ## Other rules
 - A speed with no row of its own in the right table stops the check, with exit code 2. So does a field that isn't known.
@@ -37,6 +38,7 @@ None.
 - If no cycle that the agency allows can clear the traffic, the report's second line ends with "OVER CAPACITY.", whether or not a cycle is planned.
 - A planned cycle that's too short overloads the lane, so there's no suggestion. The second line still gives that cycle, and a third gives the shortest that would do.
 - A junction at a flagger's station is inside the zone. A flagger on a side road outside the zone is refused as input, and the message names the first such road.
+- For a repeated name, `up` comes first, then `down`, then the side roads in order. The message spells the name as the later approach does.
 - A refusal gives the line at fault, unless it's for a rule that spans a whole file or both files.
 - All the traffic of a side road outside the zone is taken to turn toward the work, and lengthens that side's queue. Its sight lines along the main road are traced from the junction on, at the main road's sight distance, and never around the corner.
 - Such a road is judged by the main road's signs if its drivers pass a copy of every sign in the main road's row, the queue stops short of the junction, and it has no counted signs of its own. A sign right at the junction isn't passed. It then follows the main road's row for its `warning_ft` and `warning_sign`.

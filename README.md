@@ -75,6 +75,8 @@ Both files are JSON, so start from a copy of the examples. A *station* is a posi
 | `up`, `down` | Traffic toward higher stations, and toward lower ones. Each has a `name`, an approach speed `mph`, a peak count `vph` (vehicles an hour, without the side roads' traffic), its `flagger`'s station, and `signs`?, as in `{"at": 1950, "sign": "ROAD WORK AHEAD"}`. The work zone lies between the two flaggers. |
 | `side_roads`? | Each has a `name`, the main road's station at its `junction`, `mph`, the `vph` that come out of it, and its own `profile`, `signs`? and `flagger`?. Those three use *side stations*, which are feet from the junction. Outside the zone, every side road's profile has to show a clear view of a vehicle waiting at the junction, for that road's own `sight_ft`, whichever signs serve it. Inside the zone, the view is traced only as far as the road's flagger. |
 
+Each direction and side road needs a name of its own, so call the legs of a crossroads something like "Mill Lane north" and "Mill Lane south". Names are matched as signs are, ignoring case and spaces at the ends. A layout that repeats one is refused, even if it was saved by an earlier version.
+
 ## The agency's tables
 The program has no distances of its own. **The numbers in examples/tables.json are only an illustration,** so replace them with your agency's.
 
@@ -124,7 +126,7 @@ src/safety.stet says what a safe layout is, in terms of the two input files and 
   NOTES.md says which signs, queue and ground apply to a side road outside the zone. That choice is proved too.
 - **The signs that are asked for.** Any sign that a side road lacks is one of its own row's. Putting that into the report's lines is only tested.
 - **The traffic.** A layout never passes unless its cycle is one that the agency allows, and clears all the counted traffic, side roads included. That's the planned cycle, or else the shortest that will do. It has time for every changeover, and every drive from a flagger through the zone. On every road, the queues that are checked are that cycle's, with exactly the length given under Queues. The surge lengthens those queues, but isn't part of the traffic that the cycle has to clear.
-- **The refusals.** The check refuses a layout exactly when one of its approach speeds has no row in the right table, a side road outside the zone has a flagger, its `cycle_seconds` isn't from 1 to the tables' longest, or any row's `warning_sign` isn't one of its signs.
+- **The refusals.** The check refuses a layout exactly when two of its approaches have one name, one of its approach speeds has no row in the right table, a side road outside the zone has a flagger, its `cycle_seconds` isn't from 1 to the tables' longest, or any row's `warning_sign` isn't one of its signs.
 - **The ground.** Each height is on the straight grade between two surveyed points, rounded down to 0.001 ft.
 - **The harms,** in src/harms.stet. In a layout that passes:
   - Neither the warning signs nor the survey run out before the back of a main road's queue. If the row names a `warning_sign`, that's the one that counts.
@@ -141,7 +143,7 @@ src/safety.stet says what a safe layout is, in terms of the two input files and 
 - **Saving.** The only file that's written is the suggested layout, by a call that never replaces one. If the program accepts that file as input, it reads the very same layout. That the file does get written, and is accepted, is only tested.
 - **The exit code.** A check only exits with 0 if the layout that was read passes against the tables that were read. The report that's printed comes from that same check, and any suggestion from a search on those same files.
 
-The proofs cover the calls that return, and take the `unicode` library's word for whether two sign names match. They show that the program follows the method described here, and not that the method suits a real road (see Settled limits).
+The proofs cover the calls that return, and take the `unicode` library's word for whether two names match. They show that the program follows the method described here, and not that the method suits a real road (see Settled limits).
 
 Only tested:
 - Which problems a failing approach lists. A separate, slow model checks them on random layouts, speeds and tables: each fault of the signs, each hidden station of a queue, each unsurveyed station, the queue's length and the signs that aren't counted. The crest that's blamed is tested on examples.
@@ -149,6 +151,6 @@ Only tested:
 - That doing just what a suggestion prints gives the layout that's saved. The printed lines are read back and followed, on random layouts.
 - A crest's sight distance, against the textbook formula.
 - Reading the files, including that no number has a default, on examples and damaged input.
-- The words and numbers that are printed, including the PASS or FAIL line, and the road or sign that a refusal names. Also which exit code a pass, a fail or an error gets.
+- The words and numbers that are printed, including the PASS or FAIL line, and the approach or sign that a refusal names. Also which exit code a pass, a fail or an error gets.
 
 Checked at run time: numbers against the ranges in src/units.stet and src/tables.stet as they're read, and overflow.

@@ -1,6 +1,8 @@
 // The contractor's layout: the road, its side roads, the signs and the traffic counts.
 import json { Json }
+import unicode
 import ./profile { Heading, Profile, Ruler }
+import ./repeats
 import ./safety
 import ./tables { QueueRules }
 import ./units { Mph, Name, Station, Vph }
@@ -70,6 +72,24 @@ pub fn Layout.heading_from(self, road: SideRoad) -> Heading? {
   if road.junction < @up.flagger { return :up }
   if road.junction > @down.flagger { return :down }
   none
+}
+
+// The names of the approaches, in the report's order.
+pub fn Layout.approach_names(self) -> List<Name> {
+  [@up.name, @down.name] + @side_roads.map(road => road.name)
+}
+
+// An approach that has the name of an earlier one.
+pub data RepeatedName { name: Name }
+
+// This isn't in Layout's `where`, whose message couldn't give the name.
+pub fn Layout.refuse_repeated_name(self) {
+  claim succeeds == safety.has_no_repeated_name(self)
+
+  names = @approach_names()
+  if repeats.first(names.map(name => unicode.name_key(name))) is some(index) {
+    fail RepeatedName { name: names[index] }
+  }
 }
 
 // A side road that has a flagger, but joins outside the zone.

@@ -4,7 +4,7 @@ import io
 import json { Json }
 import system
 import ./check
-import ./layout { DisallowedCycle, Layout, StrayFlagger }
+import ./layout { DisallowedCycle, Layout, RepeatedName, StrayFlagger }
 import ./report
 import ./suggest { Step }
 import ./tables { NoRow, Tables, UnknownWarningSign }
@@ -101,6 +101,8 @@ fn run(options: Options) -> Exit {
   agency = load<Tables>(options.tables)
   outcome = check.run(site, agency) catch failure {
     message = match failure {
+      RepeatedName(e) => "{options.layout.text()}: each approach needs a name of its own, and "
+        + "{e.name} repeats an earlier one"
       StrayFlagger(e) => "{options.layout.text()}: only a side road inside the work zone can have "
         + "a flagger, and {e.road} is outside"
       DisallowedCycle(e) => "{options.layout.text()}: cycle_seconds must be 1 to "

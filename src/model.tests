@@ -383,14 +383,14 @@ fn random_signs(edit rng: Rng, row: Row, stop: Int, back: Int) -> List<Sign> {
 fn random_direction(edit rng: Rng, agency: Tables, flagger: Int, back: Int) -> Direction {
   mph = random_speed(edit rng)
   signs = random_signs(edit rng, row_for(agency.main_road, mph), flagger, back)
-  Direction { name: "Main", mph, vph: rng.below(700), flagger, signs }
+  Direction { name: if back < 0 { "Up" } else { "Down" }, mph, vph: rng.below(700), flagger, signs }
 }
 
-fn random_side_road(edit rng: Rng, agency: Tables, zone_ft: Int) -> SideRoad {
+fn random_side_road(edit rng: Rng, agency: Tables, zone_ft: Int, index: Int) -> SideRoad {
   junction = rng.below(zone_ft + 100) - 50
   points = random_profile(edit rng, 0, 10 + rng.below(60))
   var road = SideRoad {
-    name: "Side",
+    name: "Side {index}",
     junction,
     mph: random_speed(edit rng),
     vph: rng.below(150),
@@ -419,7 +419,10 @@ fn random_layout(edit rng: Rng, agency: Tables) -> Layout {
     zone_mph: 5 + rng.below(20),
     up: random_direction(edit rng, agency, 0, -1),
     down: random_direction(edit rng, agency, zone_ft, 1),
-    side_roads: List.filled_by(side_road_count, _ => random_side_road(edit rng, agency, zone_ft)),
+    side_roads: List.filled_by(
+      side_road_count,
+      index => random_side_road(edit rng, agency, zone_ft, index),
+    ),
   }
 }
 

@@ -219,6 +219,23 @@ pub spec fn layout_is_safe(site: Layout, agency: Tables, cycle: Int?) -> Bool {
     and every road in site.side_roads { side_road_is_safe(site, agency, road, cycle) }
 }
 
+// The two directions come first, and then the side roads.
+pub spec fn approach_name(site: Layout, index: Int) -> Str {
+  if index == 0 { return site.up.name }
+  if index == 1 { return site.down.name }
+  site.side_roads.get(index - 2)?.name else ""
+}
+
+pub spec fn has_no_repeated_name(site: Layout) -> Bool {
+  opaque
+
+  every later in 0..2 + site.side_roads.size {
+    every earlier in 0..later {
+      unicode.name_key(approach_name(site, earlier)) != unicode.name_key(approach_name(site, later))
+    }
+  }
+}
+
 pub spec fn has_no_stray_flagger(site: Layout) -> Bool {
   every road in site.side_roads { road.flagger is none or is_inside(site, road) }
 }

@@ -172,7 +172,7 @@ pub fn find(site: Layout, agency: Tables, step: Step) -> Suggestion {
     return :overloaded
   }
 
-  names = [site.up.name, site.down.name] + site.side_roads.map(road => road.name)
+  names = site.approach_names()
   var best: Layout? = none, has_passed = List.filled(names.size, false)
   var checker = Checker(site, agency)
   (ups, downs) = (stations(site, :up, step), stations(site, :down, step))
@@ -254,7 +254,14 @@ fn unplanned_seconds(site: Layout, agency: Tables, step: Step) -> CycleSeconds? 
   outcome.flow.cycle_seconds
 }
 
-// If a layout is said to pass, the check neither refuses it nor fails it.
+// Rearranging a layout never makes two of its names alike.
+pub proof fn names_stay_apart(given: Layout, trial: Layout) {
+  require promises.is_rearranged(given, trial), safety.has_no_repeated_name(given)
+
+  claim safety.has_no_repeated_name(trial)
+}
+
+// If a layout with no repeated name is said to pass, the check neither refuses it nor fails it.
 pub proof fn the_check_agrees(site: Layout, agency: Tables) {
   require promises.passes(site, agency)
 

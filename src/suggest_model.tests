@@ -145,11 +145,9 @@ fn model_answer(site: Layout, agency: Tables, step: Step) -> Answer {
   :no_pair(lines)
 }
 
-// Each approach gets a name of its own, and some speeds lose their row for inside the zone.
+// Some speeds lose their row for inside the zone.
 pub fn random_search(edit rng: Rng) -> (Layout, Tables, Step) {
   var (site, agency) = random_case(edit rng)
-  (site.up.name, site.down.name) = ("Up", "Down")
-  for index, edit road in site.side_roads { road.name = "Side {index}" }
 
   // With a quicker zone and a longer cycle, fewer pairs are overloaded.
   if rng.below(3) > 0 {

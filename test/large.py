@@ -26,7 +26,8 @@ def failing_report(layout, tables):
 layout, tables = example("ridge-road-mended.json"), example("tables.json")
 layout["profile"] = [[station, 500] for station in range(-264_000, 264_000)]
 layout["side_roads"] = [
-    {"name": "Drive", "junction": 750 - 100 * n, "mph": 25, "vph": 0, "profile": [[0, 1], [500, 1]]}
+    {"name": f"Drive {n}", "junction": 750 - 100 * n, "mph": 25, "vph": 0,
+     "profile": [[0, 1], [500, 1]]}
     for n in range(1000)
 ]
 assert failing_report(layout, tables).endswith("FAIL: problems on 4 of 1002 approaches.\n")
