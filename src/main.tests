@@ -1047,3 +1047,25 @@ test "directions count too, and the first name that repeats is given" with scena
   (site.up.name, site.down.name) = (names[0], names[1])
   with_tool(() => { expect run_on(site) == repeated_name(first) })
 }
+
+test "a station that's repeated in a long survey is refused at its own line" with scenarios {
+  points = List.filled_by(141, index => "[{if index == 100 { 4950 } else { index * 50 }}, 100]")
+  layout = json.encode(busy_road([]))
+    .replace(json.encode(flat_road().profile), "[\n{points.join(",\n")}\n]")
+    .replace(`"profile"`, "\n\"profile\"")
+  with_tool(() => {
+    write_file("layout", layout)
+    expect run_command("layout -t tables")
+      == refused(`layout:103: "profile": station 4950 isn't above the one before it`)
+  })
+}
+
+test "a slip in a side road's survey names that road" with scenarios {
+  slipped = ridge_road_json.replace("[800, 490.0]", "[800, 490.0],\n[80, 490.0]")
+  with_tool(() => {
+    write_file("layout", slipped)
+    expect run_command("layout -t tables") == refused(
+      `layout:32: "side_roads[1].profile": Quarry Road's side station 80 isn't above the one before it`
+    )
+  })
+}
