@@ -1,4 +1,5 @@
 // These tests run the real main on a simulated machine.
+import random { Rng }
 import server/scenarios {
   CommandResult, check_concurrent, main_host, read_file, run_command, write_file,
 }
@@ -1067,5 +1068,85 @@ test "a slip in a side road's survey names that road" with scenarios {
     expect run_command("layout -t tables") == refused(
       `layout:32: "side_roads[1].profile": Quarry Road's side station 80 isn't above the one before it`
     )
+  })
+}
+
+// Writes the file with these items in place of the list `stand_in`, each on a line of its own, and
+// returns the line of the first.
+fn write_items(edit rng: Rng, name: Str, file: Str, stand_in: Str, items: [Text]) -> Int {
+  (before, some(after)) = file.cut_text(stand_in) else panic("the file has that list")
+  mark = if rng.below(2) == 0 { "\u{feff}" } else { "" }
+  end = if rng.below(2) == 0 { "\r\n" } else { "\n" }
+  head = mark + before.replace(",", ",{end}")
+  write_file(name, "{head}[{end}{items.join(",{end} ")}]{after}")
+  head.count("\n") + 2
+}
+
+test "any survey is refused at its first station that doesn't rise" (seed: u64) with scenarios {
+  var rng = random.new(seed)
+  var stations = List.filled_by(2 + rng.below(30), index => 50 * index - 100)
+  slip = 1 + rng.below(stations.size - 1)
+  for index in slip..stations.size {
+    if index == slip or rng.below(4) == 0 {
+      stations[index] = stations[index - 1] - rng.below(3) * 50
+    }
+  }
+
+  var site = busy_road(List.filled_by(12, index => quiet_road("Lane {index}", 100)))
+  stand_in: Profile = [(1, 2.0), (3, 4.0)]
+  road = rng.below(12)
+  whose = if each(true, false) {
+    site.profile = stand_in
+    `"profile": station`
+  } else {
+    site.side_roads[road].profile = stand_in
+    "\"side_roads[{road}].profile\": Lane {road}'s side station"
+  }
+
+  points = stations.map(station => "[{station}, 100]")
+  with_tool(() => {
+    line = write_items(edit rng, "layout", json.encode(site), json.encode(stand_in), points) + slip
+    expect run_command("layout -t tables")
+      == refused("layout:{line}: {whose} {stations[slip]} isn't above the one before it")
+  })
+}
+
+// Numbers from 1 up, and the index of the first that repeats an earlier one.
+fn with_repeats(edit rng: Rng) -> (List<Int>, Size) {
+  var numbers = List.filled_by(2 + rng.below(8), index => index + 1)
+  slip = 1 + rng.below(numbers.size - 1)
+  for index in slip..numbers.size {
+    if index == slip or rng.below(4) == 0 { numbers[index] = numbers[rng.below(index)] }
+  }
+
+  (numbers, slip)
+}
+
+test "any table is refused at its first repeated speed" (seed: u64) with scenarios {
+  var rng = random.new(seed)
+  (speeds, slip) = with_repeats(edit rng)
+  (agency, kind) = (json.parse(tables_json), each(tables.RoadKind.all))
+  row = agency.at("main_road").item(0).json()
+  rows = speeds.map(mph => row.replace(`"mph":45`, "\"mph\":{mph}"))
+  with_tool(() => {
+    line = write_items(edit rng, "agency", agency.json(), agency.at(kind.name).json(), rows) + slip
+    expect run_command("ridge -t agency")
+      == refused("agency:{line}: \"{kind.name}\": has two rows for one speed, {speeds[slip]} mph")
+  })
+}
+
+test "any row is refused at its first repeated sign" (seed: u64) with scenarios {
+  var rng = random.new(seed)
+  (numbers, slip) = with_repeats(edit rng)
+  var names = numbers.map(number => "STOP \"], [{number}")
+  if rng.below(2) == 0 { names[slip] = names[slip].lower_ascii() }
+  signs = names.map(name => json.object().put("sign", name).put("min_ft", 1).finish())
+  agency = json.parse(tables_json)
+  (kind, row) = each(("main_road", 1), ("side_road_inside", 0), ("side_road_outside", 0))
+  stand_in = agency.at(kind).item(row).at("signs").json()
+  with_tool(() => {
+    line = write_items(edit rng, "agency", agency.json(), stand_in, signs) + slip
+    expect run_command("ridge -t agency")
+      == refused("agency:{line}: \"{kind}[{row}].signs\": has {names[slip]} twice")
   })
 }
