@@ -39,7 +39,7 @@ None.
 - A planned cycle that's too short overloads the lane, so there's no suggestion. The second line still gives that cycle, and a third gives the shortest that would do.
 - A junction at a flagger's station is inside the zone. A flagger on a side road outside the zone is refused as input, and the message names the first such road.
 - For a repeated name, `up` comes first, then `down`, then the side roads in order. The message spells the name as the later approach does.
-- A refusal gives the line at fault, unless it's for a rule that spans a whole file or both files.
+- A refusal gives the line at fault, unless it's for a rule that spans a whole file or both files. In a list, that's the line of the first station that doesn't rise, or the first speed or sign that repeats an earlier one, and the message names it.
 - All the traffic of a side road outside the zone is taken to turn toward the work, and lengthens that side's queue. Its sight lines along the main road are traced from the junction on, at the main road's sight distance, and never around the corner.
 - Such a road is judged by the main road's signs if its drivers pass a copy of every sign in the main road's row, the queue stops short of the junction, and it has no counted signs of its own. A sign right at the junction isn't passed. It then follows the main road's row for its `warning_ft` and `warning_sign`.
 - Otherwise it needs the `side_road_outside` signs. If the main road's queue reaches the junction, the side road gets a queue of its own, which its signs and sight lines have to cover. The report measures that queue from the main road's flagger.

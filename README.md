@@ -150,7 +150,7 @@ Only tested:
 - How a pair is arranged: which roads get a flagger, which approaches get new signs, and the stations and names of those signs. Also which approaches fail at every pair, and the cycle that's given in place of a planned one. A second slow model, which tries every pair, checks these on random layouts.
 - That doing just what a suggestion prints gives the layout that's saved. The printed lines are read back and followed, on random layouts.
 - A crest's sight distance, against the textbook formula.
-- Reading the files, including that no number has a default, on examples and damaged input.
+- Reading the files, including that no number has a default, on examples and damaged input. The line that's given for a slip in a survey, or a repeat in the tables, is tested on random lists.
 - The words and numbers that are printed, including the PASS or FAIL line, and the approach or sign that a refusal names. Also which exit code a pass, a fail or an error gets.
 
 Checked at run time: numbers against the ranges in src/units.stet and src/tables.stet as they're read, and overflow.

@@ -6,6 +6,7 @@ import system
 import ./check
 import ./layout { DisallowedCycle, Layout, RepeatedName, StrayFlagger }
 import ./report
+import ./slips
 import ./suggest { Step }
 import ./tables { NoRow, Tables, UnknownWarningSign }
 
@@ -41,9 +42,14 @@ fn load<T: Json + Owned>(file: cli.File) -> T {
     // A rule about the whole file isn't broken on any one line.
     if e.path.is_empty() and e.has_own_message() { fail BadInput { message: "{file.text()}: {e}" } }
 
+    (at, reason): (Size?, Text) = match slips.find(source, e) {
+      some(slip) => (slip.offset, "\"{e.path}\": {slip.reason}")
+      none => (e.offset, "{e}")
+    }
+
     // People type these files, so they need a line more than a byte offset.
-    line = e.offset.map(offset => ":{1 + source[..offset].count(byte => byte == '\n')}") else ""
-    fail BadInput { message: "{file.text()}{line}: {e}" }
+    line = at.map(offset => ":{1 + source[..offset].count(byte => byte == '\n')}") else ""
+    fail BadInput { message: "{file.text()}{line}: {reason}" }
   }
 }
 

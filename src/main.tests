@@ -1150,3 +1150,27 @@ test "any row is refused at its first repeated sign" (seed: u64) with scenarios 
       == refused("agency:{line}: \"{kind}[{row}].signs\": has {names[slip]} twice")
   })
 }
+
+test "a slip is still found if the file has other faults after it" with scenarios {
+  deep = "[".repeat(200) + "]".repeat(200)
+  (rest, road) = each(
+    (`"name": "Lane", "profile": [[0, 1], [9, 1]]`, "Lane"),
+    ("\"name\": \"Lane\", \"notes\": {deep}", "Lane"),
+    (`"name": 7`, "the road"),
+  )
+  with_tool(() => {
+    write_file("layout", "\{\"side_roads\": [\{\"profile\": [[5, 1],\n[5, 1]], {rest}}]}")
+    expect run_command("layout -t tables") == refused(
+      "layout:2: \"side_roads[0].profile\": {road}'s side station 5 isn't above the one before it"
+    )
+  })
+}
+
+test "a list that's too short is blamed as a whole" with scenarios {
+  with_tool(() => {
+    write_file("layout", ridge_road_json.replace(", [800, 502.0]", ""))
+    expect run_command("layout -t tables") == refused(
+      `layout:27: "side_roads[0].profile": needs at least two points, with rising stations`
+    )
+  })
+}
