@@ -12,11 +12,15 @@ def example(name):
     return json.loads((EXAMPLES / name).read_text())
 
 
-def failing_report(layout, tables):
-    pathlib.Path("layout").write_text(json.dumps(layout))
+def check(layout, tables):
+    pathlib.Path("layout").write_text(json.dumps(layout).replace("], [", "],\n["))
     pathlib.Path("tables").write_text(json.dumps(tables))
     command = [os.environ["PROGRAM"], "layout", "--tables", "tables"]
-    run = subprocess.run(command, capture_output=True, text=True, timeout=60)
+    return subprocess.run(command, capture_output=True, text=True, timeout=60)
+
+
+def failing_report(layout, tables):
+    run = check(layout, tables)
     assert (run.returncode, run.stderr) == (1, ""), (run.returncode, run.stderr)
     return run.stdout
 
@@ -31,6 +35,12 @@ layout["side_roads"] = [
     for n in range(1000)
 ]
 assert failing_report(layout, tables).endswith("FAIL: problems on 4 of 1002 approaches.\n")
+
+# Each point has a line of its own, and the very last repeats a station.
+layout["profile"].append([263_999, 500])
+run = check(layout, tables)
+refusal = 'layout:528001: "profile": station 263999 isn\'t above the one before it'
+assert (run.returncode, run.stderr) == (2, f"flagger: {refusal}\n"), (run.returncode, run.stderr)
 
 # The longest queue that the ranges allow is far longer than any profile.
 layout = example("ridge-road.json")
