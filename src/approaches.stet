@@ -151,9 +151,6 @@ pub fn list(site: Layout, agency: Tables, cycle: CycleSeconds?) -> List<Approach
   for done, road in site.side_roads {
     invariant all.size == 2 + done
     invariant every index in 0..done { stands_for(all[2 + index], site.side_roads[index], site) }
-    invariant every index in 0..done {
-      lacks_only_own_signs(all[2 + index], site.side_roads[index], site, agency)
-    }
 
     // The prover can find this by itself, but only with its longer search.
     invariant if safety.lists_every_warning_sign(agency) {

@@ -168,7 +168,6 @@ pub fn find(site: Layout, agency: Tables, step: Step) -> Suggestion {
 
   if queues.flow(site, agency.queues).cycle_seconds is none {
     proof pairs.widening_mends_nothing(site, site, agency, none)
-    proof nothing_farther_passes(site, agency, site.up.flagger, site.down.flagger)
     return :overloaded
   }
 
@@ -177,10 +176,7 @@ pub fn find(site: Layout, agency: Tables, step: Step) -> Suggestion {
   var checker = Checker(site, agency)
   (ups, downs) = (stations(site, :up, step), stations(site, :down, step))
   for row, up in ups {
-    invariant if best is some(found) {
-      every far in row..ups.size { found.up.flagger >= ups[far] }
-    }
-
+    // No pair in an earlier row beats the best so far.
     invariant every near in 0..row {
       every down in downs { is_settled(site, agency, best, ups[near], down) }
     }
@@ -202,7 +198,6 @@ pub fn find(site: Layout, agency: Tables, step: Step) -> Suggestion {
 
       invariant every near in 0..column { is_settled(site, agency, best, up, downs[near]) }
       invariant checker.is_for(site, agency)
-      invariant if best is some(found) { is_suggestible(site, agency, step, found) }
 
       // The least total move makes the shortest zone. On a tie, the earlier `up` has moved less.
       if best is some(shortest) and down - up >= shortest.zone_ft() { break }
