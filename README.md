@@ -138,7 +138,7 @@ src/safety.stet says what a safe layout is, in terms of the two input files and 
 - **Suggestions,** in the terms of src/promises.stet.
   - A suggested layout passes against the same tables, and keeps the whole zone. It differs only in its main flaggers, its signs and any side flaggers added at side station 0.
   - The program arranges one layout for each allowed pair of stations. None of those with a smaller move passes, and "No suggestion" means that none of those passes. That it arranges them as described under Suggestions is only tested.
-  - When there's none, a side road is named for a missing row exactly when it has none and an allowed pair covers it. The planned cycle is blamed if any pair passes without it, and the cycle that's given is that of a layout that passes. That it's the nearest such layout's is only tested.
+  - When no pair passes, a side road is named for a missing row exactly when `side_road_inside` lacks its speed and an allowed pair covers its junction. The planned cycle is blamed if any pair passes without it, and the cycle that's given is that of a layout that passes. That it's the nearest such layout's is only tested.
   - For a given queue, the gaps worked out for new signs keep to their limits, and widen in turn by just enough. They're only given up on if the widest are too short. Setting the signs at those gaps, for the right queue, is only tested.
 - **Saving.** The only file that's written is the suggested layout, by a call that never replaces one. If the program accepts that file as input, it reads the very same layout. That the file does get written, and is accepted, is only tested.
 - **The exit code.** A check only exits with 0 if the layout that was read passes against the tables that were read. The report that's printed comes from that same check, and any suggestion from a search on those same files.
