@@ -3,14 +3,13 @@ import random { Rng }
 import server/scenarios {
   CommandResult, check_concurrent, main_host, read_file, run_command, write_file,
 }
-import ./layout { Direction, Setback, SideRoad }
+import ./layout { SideRoad }
 import ./profile { Profile }
-import ./units { Station }
 import ./samples {
-  flat_road, posted, ridge_road_json, sample_tables, series_at, side_road, tables_json,
+  busy_road, flat_road, knoll_road, mended_json, mill_lane, planned, posted, quiet_road,
+  ridge_road_json, sample_tables, series_at, side_road, tables_json,
 }
 
-const mended_json: Str = embed "../examples/ridge-road-mended.json"
 const ridge_road_report: Str = embed "../test/golden/ridge-road.txt"
 const ridge_road_suggestion: Str = embed "../test/golden/ridge-road-suggestion.txt"
 const mended_report: Str = embed "../test/golden/ridge-road-mended.txt"
@@ -58,38 +57,12 @@ fn run_on(site: Layout, agency: Tables = sample_tables(), options: Str = "") -> 
 
 fn failed(report: Str) -> CommandResult { CommandResult { exit_code: 1, stdout: "{report}\n" } }
 
-// A zone of 1,100 ft, which takes exactly 30 s to cross. It passes with no side roads.
-fn busy_road(take side_roads: List<SideRoad>) -> Layout {
-  Layout {
-    ..flat_road(),
-    up: Direction {
-      name: "Eastbound",
-      mph: 45,
-      vph: 400,
-      flagger: 3000,
-      signs: series_at(1500, 2100, 2600),
-    },
-    down: Direction {
-      name: "Westbound",
-      mph: 45,
-      vph: 300,
-      flagger: 4100,
-      signs: series_at(5600, 5000, 4500),
-    },
-    side_roads,
-  }
-}
-
-fn quiet_road(name: Str, junction: Station) -> SideRoad {
-  SideRoad { ..side_road(junction), name, vph: 10 }
-}
-
 test "a crest can't hide the junction of a road that the main road's signs serve" with scenarios {
   var road = quiet_road("Hill Road", 6000)
   road.profile = [(0, 100.0), (80, 108.0), (800, 108.0)]
   with_tool(() => {
     expect run_on(busy_road([road])) == failed("""
-      Flat Road
+      Busy Road
       710 vehicles an hour arrive, and taking turns can clear 1310. A cycle takes 145 s.
 
       Eastbound (main road, 45 mph): ok
@@ -112,7 +85,7 @@ test "such a road has to be surveyed for its own sight distance, to the foot" wi
   long = SideRoad { ..quiet_road("Long Lane", 6000), profile: [(0, 100.0), (155, 100.0)] }
   with_tool(() => {
     expect run_on(busy_road([short, long])) == failed("""
-      Flat Road
+      Busy Road
       720 vehicles an hour arrive, and taking turns can clear 1310. A cycle takes 147 s.
 
       Eastbound (main road, 45 mph): ok
@@ -133,18 +106,12 @@ test "such a road has to be surveyed for its own sight distance, to the foot" wi
   })
 }
 
-// A side road inside the zone, with its flagger and its signs this far back.
-fn mill_lane(flagger: Setback) -> SideRoad {
-  signs = posted([(flagger + 300, "ROAD WORK AHEAD"), (flagger + 150, "FLAGGER AHEAD")])
-  SideRoad { ..side_road(3500), name: "Mill Lane", vph: 20, flagger, signs }
-}
-
 test "the drive from a side road's flagger to its junction can overload the lane" with scenarios {
   var agency = sample_tables()
   agency.queues.longest_cycle_seconds = 240
   with_tool(() => {
     expect run_on(busy_road([mill_lane(441)]), agency) == failed("""
-      Flat Road
+      Busy Road
       720 vehicles an hour arrive, and taking turns can clear 706. OVER CAPACITY.
 
       Eastbound (main road, 45 mph): 1 problem
@@ -166,7 +133,7 @@ test "that drive and the zone are rounded up once, together" with scenarios {
   var site = busy_road([mill_lane(10)])
   site.down.flagger = 4090
   report = """
-    Flat Road
+    Busy Road
     720 vehicles an hour arrive, and taking turns can clear 1215. A cycle takes 220 s.
 
     Eastbound (main road, 45 mph): ok
@@ -214,7 +181,7 @@ test "a refusal of the whole layout says what to mend, and blames no line" with 
     } else if roads.first_where(road => not (up <= road.junction <= down)) is some(first) {
       expect answer == stray_flagger(first.name)
     } else {
-      expect answer.stderr == "" and answer.stdout.starts_with("Flat Road\n")
+      expect answer.stderr == "" and answer.stdout.starts_with("Busy Road\n")
     }
   })
 }
@@ -226,7 +193,7 @@ test "the first copy of the named sign warns of the queue, for side traffic too"
   agency.main_road[0].warning_sign = "one lane road ahead "
   with_tool(() => {
     expect run_on(site, agency) == failed("""
-      Flat Road
+      Busy Road
       710 vehicles an hour arrive, and taking turns can clear 1310. A cycle takes 145 s.
 
       Eastbound (main road, 45 mph): 1 problem
@@ -252,7 +219,7 @@ test "a named sign may be overrun, missing or on a side road" with scenarios {
   agency.side_road_inside[0].warning_sign = "FLAGGER AHEAD"
   with_tool(() => {
     expect run_on(site, agency) == failed("""
-      Flat Road
+      Busy Road
       720 vehicles an hour arrive, and taking turns can clear 1215. A cycle takes 220 s.
 
       Eastbound (main road, 45 mph): 1 problem
@@ -298,7 +265,7 @@ test "new signs may stop serving a side road, which then gets its own" with scen
   agency.main_road[0].warning_sign = "one lane road ahead"
   with_tool(() => {
     expect run_on(site, agency, "--suggest 100") == failed("""
-      Flat Road
+      Busy Road
       840 vehicles an hour arrive, and taking turns can clear 1310. A cycle takes 173 s.
 
       Eastbound (main road, 45 mph): 1 problem
@@ -328,22 +295,6 @@ test "new signs may stop serving a side road, which then gets its own" with scen
       Farm Road: set ROAD WORK AHEAD at side station 100.
       """)
   })
-}
-
-// The westbound flagger is just behind a knoll, and Pit Lane joins between them.
-fn knoll_road() -> Layout {
-  pit_lane = SideRoad {
-    ..side_road(4200),
-    name: "Pit Lane",
-    profile: [(0, 104.0), (800, 104.0)],
-    signs: posted([(300, "ROAD WORK AHEAD")]),
-  }
-
-  Layout {
-    ..busy_road([pit_lane]),
-    name: "Knoll Road",
-    profile: [(0, 100.0), (4100, 100.0), (4400, 112.0), (4700, 100.0), (8000, 100.0)],
-  }
 }
 
 const knoll_road_report: Str = """
@@ -409,7 +360,7 @@ test "an overloaded lane gets no suggestion" with scenarios {
   site.up.vph = 1011
   with_tool(() => {
     expect run_on(site, options: "--suggest 50") == failed("""
-      Flat Road
+      Busy Road
       1311 vehicles an hour arrive, and taking turns can clear 1310. OVER CAPACITY.
 
       Eastbound (main road, 45 mph): 1 problem
@@ -427,7 +378,7 @@ test "an overloaded lane gets no suggestion" with scenarios {
 
 test "a layout that passes needs no change" with scenarios {
   report = """
-      Flat Road
+      Busy Road
       700 vehicles an hour arrive, and taking turns can clear 1310. A cycle takes 143 s.
 
       Eastbound (main road, 45 mph): ok
@@ -543,11 +494,9 @@ test "of two runs that save under one name, one is refused and prints no report"
   )
 }
 
-fn planned(site: Layout, seconds: Int) -> Layout { Layout { ..site, cycle_seconds: seconds } }
-
 test "a planned cycle sets the queues, and leaves the capacity alone" with scenarios {
   report = """
-    Flat Road
+    Busy Road
     700 vehicles an hour arrive, and taking turns can clear 1310. The planned cycle takes 240 s.
 
     Eastbound (main road, 45 mph): ok
@@ -600,7 +549,7 @@ test "a planned cycle lengthens side roads' queues, and may block a junction" wi
   site.up.vph = 300
   with_tool(() => {
     expect run_on(planned(site, 240)) == failed("""
-      Flat Road
+      Busy Road
       685 vehicles an hour arrive, and taking turns can clear 1215. The planned cycle takes 240 s.
 
       Eastbound (main road, 45 mph): ok
@@ -626,7 +575,7 @@ test "the agency's longest cycle may be planned" with scenarios {
   var site = busy_road([])
   (site.up.vph, site.down.vph) = (150, 100)
   report = """
-    Flat Road
+    Busy Road
     250 vehicles an hour arrive, and taking turns can clear 1310. The planned cycle takes 600 s.
 
     Eastbound (main road, 45 mph): ok
@@ -657,7 +606,7 @@ test "a planned cycle that can't clear the traffic never passes" with scenarios 
   with_tool(() => {
     expect run_on(planned(busy_road([]), 143)).exit_code == 0
     expect run_on(planned(busy_road([]), seconds)) == failed("""
-      Flat Road
+      Busy Road
       700 vehicles an hour arrive, and taking turns can clear 1310. The planned cycle takes {seconds} s.
       OVER CAPACITY at that cycle: clearing the traffic takes at least 143 s.
 
@@ -671,7 +620,7 @@ test "no planned cycle mends an overloaded lane" with scenarios {
   site.up.vph = 1011
   with_tool(() => {
     expect run_on(planned(site, each(1, 600))) == failed("""
-      Flat Road
+      Busy Road
       1311 vehicles an hour arrive, and taking turns can clear 1310. OVER CAPACITY.
 
       {endless_queues}
@@ -820,7 +769,7 @@ test "each old sign that a new series replaces is taken down, as it was written"
   ])
   with_tool(() => {
     expect run_on(site, options: "--suggest 50") == failed("""
-      Flat Road
+      Busy Road
       720 vehicles an hour arrive, and taking turns can clear 1212. A cycle takes 222 s.
 
       Eastbound (main road, 45 mph): 1 problem
@@ -939,7 +888,7 @@ test "a row is missed if any pair covers the junction, even an overloaded one" w
   site.up.vph = 600
   with_tool(() => {
     expect run_on(site, tables_with_30_mph_outside(), "--suggest 1000") == failed("""
-      Flat Road
+      Busy Road
       940 vehicles an hour arrive, and taking turns can clear 1310. The planned cycle takes 600 s.
 
       Eastbound (main road, 45 mph): 2 problems
@@ -1002,7 +951,7 @@ test "a side road needs its own row's signs while the main road lacks any" with 
   site.down.signs = []
   with_tool(() => {
     expect run_on(site) == failed("""
-      Flat Road
+      Busy Road
       740 vehicles an hour arrive, and taking turns can clear 1310. A cycle takes 150 s.
 
       Eastbound (main road, 45 mph): 2 problems

@@ -1,11 +1,12 @@
 // Layouts and tables for other modules' tests to start from.
 import json
-import ./layout { Direction, Layout, SideRoad, Sign }
+import ./layout { Direction, Layout, Setback, SideRoad, Sign }
 import ./tables { Tables }
 import ./units { Station }
 
 pub const tables_json: Str = embed "../examples/tables.json"
 pub const ridge_road_json: Str = embed "../examples/ridge-road.json"
+pub const mended_json: Str = embed "../examples/ridge-road-mended.json"
 
 pub fn sample_tables() -> Tables { json.decode_strict<Tables>(tables_json) }
 pub fn ridge_road() -> Layout { json.decode_strict<Layout>(ridge_road_json) }
@@ -42,6 +43,47 @@ pub fn flat_road() -> Layout {
   }
 }
 
+// A zone of 1,100 ft, which takes exactly 30 s to cross. It passes with no side roads.
+pub fn busy_road(take side_roads: List<SideRoad>) -> Layout {
+  Layout {
+    ..flat_road(),
+    name: "Busy Road",
+    up: Direction {
+      name: "Eastbound",
+      mph: 45,
+      vph: 400,
+      flagger: 3000,
+      signs: series_at(1500, 2100, 2600),
+    },
+    down: Direction {
+      name: "Westbound",
+      mph: 45,
+      vph: 300,
+      flagger: 4100,
+      signs: series_at(5600, 5000, 4500),
+    },
+    side_roads,
+  }
+}
+
+// The westbound flagger is just behind a knoll, and Pit Lane joins between them.
+pub fn knoll_road() -> Layout {
+  pit_lane = SideRoad {
+    ..side_road(4200),
+    name: "Pit Lane",
+    profile: [(0, 104.0), (800, 104.0)],
+    signs: posted([(300, "ROAD WORK AHEAD")]),
+  }
+
+  Layout {
+    ..busy_road([pit_lane]),
+    name: "Knoll Road",
+    profile: [(0, 100.0), (4100, 100.0), (4400, 112.0), (4700, 100.0), (8000, 100.0)],
+  }
+}
+
+pub fn planned(site: Layout, seconds: Int) -> Layout { Layout { ..site, cycle_seconds: seconds } }
+
 // A flat side road with no signs and no flagger.
 pub fn side_road(junction: Station) -> SideRoad {
   SideRoad {
@@ -52,4 +94,14 @@ pub fn side_road(junction: Station) -> SideRoad {
     profile: [(0, 100.0), (2000, 100.0)],
     flagger: none,
   }
+}
+
+pub fn quiet_road(name: Str, junction: Station) -> SideRoad {
+  SideRoad { ..side_road(junction), name, vph: 10 }
+}
+
+// A side road inside the zone, with its flagger and its signs this far back.
+pub fn mill_lane(flagger: Setback) -> SideRoad {
+  signs = posted([(flagger + 300, "ROAD WORK AHEAD"), (flagger + 150, "FLAGGER AHEAD")])
+  SideRoad { ..side_road(3500), name: "Mill Lane", vph: 20, flagger, signs }
 }
