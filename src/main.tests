@@ -23,15 +23,29 @@ fn with_tool(scene: fn()) {
   scenarios.run(main, autostart: false, files: files, scene)
 }
 
+fn run_on(site: Layout, agency: Tables = sample_tables(), options: Str = "") -> CommandResult {
+  write_file("layout", json.encode(site))
+  write_file("agency", json.encode(agency))
+  run_command("layout --tables agency {options}")
+}
+
+// A golden file has the report's last line end, and a string in a test doesn't.
+fn with_line_end(report: Str) -> Text { report.trim_suffix("\n") + "\n" }
+
+fn passed(report: Str) -> CommandResult { CommandResult { stdout: with_line_end(report) } }
+
+fn failed(report: Str) -> CommandResult {
+  CommandResult { exit_code: 1, stdout: with_line_end(report) }
+}
+
 fn refused(message: Str) -> CommandResult {
   CommandResult { exit_code: 2, stderr: "flagger: {message}\n" }
 }
 
 test "a layout fails with 1, and passes with 0 once it's mended" with scenarios {
   with_tool(() => {
-    expect run_command("ridge -t tables")
-      == CommandResult { exit_code: 1, stdout: ridge_road_report }
-    expect run_command("mended --tables tables") == CommandResult { stdout: mended_report }
+    expect run_command("ridge -t tables") == failed(ridge_road_report)
+    expect run_command("mended --tables tables") == passed(mended_report)
   })
 }
 
@@ -48,14 +62,6 @@ test "input that can't be checked gets no verdict" with scenarios {
     expect run_command("odd -t tables") == refused("tables: side_road_inside has no row for 30 mph")
   })
 }
-
-fn run_on(site: Layout, agency: Tables = sample_tables(), options: Str = "") -> CommandResult {
-  write_file("layout", json.encode(site))
-  write_file("agency", json.encode(agency))
-  run_command("layout --tables agency {options}")
-}
-
-fn failed(report: Str) -> CommandResult { CommandResult { exit_code: 1, stdout: "{report}\n" } }
 
 test "a crest can't hide the junction of a road that the main road's signs serve" with scenarios {
   var road = quiet_road("Hill Road", 6000)
@@ -132,23 +138,22 @@ test "the drive from a side road's flagger to its junction can overload the lane
 test "that drive and the zone are rounded up once, together" with scenarios {
   var site = busy_road([mill_lane(10)])
   site.down.flagger = 4090
-  report = """
-    Busy Road
-    720 vehicles an hour arrive, and taking turns can clear 1215. A cycle takes 220 s.
-
-    Eastbound (main road, 45 mph): ok
-      The queue reaches back 925 ft, to station 2075.
-
-    Westbound (main road, 45 mph): ok
-      The queue reaches back 700 ft, to station 4790.
-
-    Mill Lane (side road inside the zone, 25 mph): ok
-      The queue reaches back 50 ft, to side station 60.
-
-    PASS: no problems on any of 3 approaches.
-    """
   with_tool(() => {
-    expect run_on(site) == CommandResult { stdout: "{report}\n" }
+    expect run_on(site) == passed("""
+      Busy Road
+      720 vehicles an hour arrive, and taking turns can clear 1215. A cycle takes 220 s.
+
+      Eastbound (main road, 45 mph): ok
+        The queue reaches back 925 ft, to station 2075.
+
+      Westbound (main road, 45 mph): ok
+        The queue reaches back 700 ft, to station 4790.
+
+      Mill Lane (side road inside the zone, 25 mph): ok
+        The queue reaches back 50 ft, to side station 60.
+
+      PASS: no problems on any of 3 approaches.
+      """)
   })
 }
 
@@ -253,7 +258,7 @@ test "an unknown warning sign is refused by name, even in an unused row" with sc
 test "a suggestion follows the report, and leaves the exit code alone" with scenarios {
   with_tool(() => {
     expect run_command("ridge --tables tables --suggest 50")
-      == CommandResult { exit_code: 1, stdout: "{ridge_road_report}\n{ridge_road_suggestion}" }
+      == failed("{ridge_road_report}\n{ridge_road_suggestion}")
   })
 }
 
@@ -377,7 +382,8 @@ test "an overloaded lane gets no suggestion" with scenarios {
 }
 
 test "a layout that passes needs no change" with scenarios {
-  report = """
+  with_tool(() => {
+    expect run_on(busy_road([]), options: "--suggest {each(10, 1000)}") == passed("""
       Busy Road
       700 vehicles an hour arrive, and taking turns can clear 1310. A cycle takes 143 s.
 
@@ -390,10 +396,7 @@ test "a layout that passes needs no change" with scenarios {
       PASS: no problems on any of 2 approaches.
 
       Suggestion: change nothing.
-      """
-  with_tool(() => {
-    expect run_on(busy_road([]), options: "--suggest {each(10, 1000)}")
-      == CommandResult { stdout: "{report}\n" }
+      """)
   })
 }
 
@@ -413,7 +416,10 @@ fn taken(name: Str) -> CommandResult {
 }
 
 test "a saved suggestion passes, and is never replaced" with scenarios {
-  report = """
+  with_tool(() => {
+    expect run_command("ridge --tables tables --suggest 50 --save new.json")
+      == failed("{ridge_road_report}\n{ridge_road_suggestion}")
+    expect run_command("new.json --tables tables") == passed("""
       Ridge Road culvert
       730 vehicles an hour arrive, and taking turns can clear 1147. A cycle takes 275 s.
 
@@ -430,11 +436,7 @@ test "a saved suggestion passes, and is never replaced" with scenarios {
         The queue reaches back 600 ft, to side station 100.
 
       PASS: no problems on any of 4 approaches.
-      """
-  with_tool(() => {
-    expect run_command("ridge --tables tables --suggest 50 --save new.json")
-      == CommandResult { exit_code: 1, stdout: "{ridge_road_report}\n{ridge_road_suggestion}" }
-    expect run_command("new.json --tables tables") == CommandResult { stdout: "{report}\n" }
+      """)
 
     saved = read_file("new.json")
     expect run_command("ridge --tables tables --suggest 25 --save new.json") == taken("new.json")
@@ -447,7 +449,7 @@ test "a saved suggestion passes, and is never replaced" with scenarios {
 test "a layout that needs no change is saved too" with scenarios {
   with_tool(() => {
     expect run_command("mended -t tables --suggest 50 --save new")
-      == CommandResult { stdout: "{mended_report}\nSuggestion: change nothing.\n" }
+      == passed("{mended_report}\nSuggestion: change nothing.")
     expect json.decode_strict<Layout>(read_file("new") else "")
       == json.decode_strict<Layout>(mended_json)
   })
@@ -495,20 +497,19 @@ test "of two runs that save under one name, one is refused and prints no report"
 }
 
 test "a planned cycle sets the queues, and leaves the capacity alone" with scenarios {
-  report = """
-    Busy Road
-    700 vehicles an hour arrive, and taking turns can clear 1310. The planned cycle takes 240 s.
-
-    Eastbound (main road, 45 mph): ok
-      The queue reaches back 1000 ft, to station 2000.
-
-    Westbound (main road, 45 mph): ok
-      The queue reaches back 750 ft, to station 4850.
-
-    PASS: no problems on any of 2 approaches.
-    """
   with_tool(() => {
-    expect run_on(planned(busy_road([]), 240)) == CommandResult { stdout: "{report}\n" }
+    expect run_on(planned(busy_road([]), 240)) == passed("""
+      Busy Road
+      700 vehicles an hour arrive, and taking turns can clear 1310. The planned cycle takes 240 s.
+
+      Eastbound (main road, 45 mph): ok
+        The queue reaches back 1000 ft, to station 2000.
+
+      Westbound (main road, 45 mph): ok
+        The queue reaches back 750 ft, to station 4850.
+
+      PASS: no problems on any of 2 approaches.
+      """)
   })
 }
 
@@ -574,20 +575,19 @@ test "a planned cycle lengthens side roads' queues, and may block a junction" wi
 test "the agency's longest cycle may be planned" with scenarios {
   var site = busy_road([])
   (site.up.vph, site.down.vph) = (150, 100)
-  report = """
-    Busy Road
-    250 vehicles an hour arrive, and taking turns can clear 1310. The planned cycle takes 600 s.
-
-    Eastbound (main road, 45 mph): ok
-      The queue reaches back 950 ft, to station 2050.
-
-    Westbound (main road, 45 mph): ok
-      The queue reaches back 625 ft, to station 4725.
-
-    PASS: no problems on any of 2 approaches.
-    """
   with_tool(() => {
-    expect run_on(planned(site, 600)) == CommandResult { stdout: "{report}\n" }
+    expect run_on(planned(site, 600)) == passed("""
+      Busy Road
+      250 vehicles an hour arrive, and taking turns can clear 1310. The planned cycle takes 600 s.
+
+      Eastbound (main road, 45 mph): ok
+        The queue reaches back 950 ft, to station 2050.
+
+      Westbound (main road, 45 mph): ok
+        The queue reaches back 625 ft, to station 4725.
+
+      PASS: no problems on any of 2 approaches.
+      """)
   })
 }
 
@@ -663,27 +663,6 @@ test "a suggestion is set out for the planned cycle, and saved with it" with sce
   var site = planned(samples.ridge_road(), 420)
   ground: Profile = [(0, 518.0), (800, 520.0)]
   site.side_roads.push(SideRoad { ..quiet_road("Farm Lane", 2400), profile: ground })
-  saved_report = """
-    Ridge Road culvert
-    740 vehicles an hour arrive, and taking turns can clear 1030. The planned cycle takes 420 s.
-
-    Eastbound (main road, 45 mph): ok
-      The queue reaches back 1850 ft, to station 550.
-
-    Westbound (main road, 45 mph): ok
-      The queue reaches back 1275 ft, to station 5075.
-
-    Mill Lane (side road inside the zone, 25 mph): ok
-      The queue reaches back 100 ft, to side station 100.
-
-    Quarry Road (side road outside the zone, 25 mph): ok
-      The queue reaches back 650 ft, to side station 150.
-
-    Farm Lane (side road inside the zone, 25 mph): ok
-      The queue reaches back 50 ft, to side station 50.
-
-    PASS: no problems on any of 5 approaches.
-    """
   with_tool(() => {
     expect run_on(site, options: "--suggest 50 --save new.json") == failed("""
       Ridge Road culvert
@@ -737,7 +716,27 @@ test "a suggestion is set out for the planned cycle, and saved with it" with sce
       Farm Lane: set ROAD WORK AHEAD at side station 205.
       Farm Lane: set FLAGGER AHEAD at side station 100.
       """)
-    expect run_command("new.json --tables tables") == CommandResult { stdout: "{saved_report}\n" }
+    expect run_command("new.json --tables tables") == passed("""
+      Ridge Road culvert
+      740 vehicles an hour arrive, and taking turns can clear 1030. The planned cycle takes 420 s.
+
+      Eastbound (main road, 45 mph): ok
+        The queue reaches back 1850 ft, to station 550.
+
+      Westbound (main road, 45 mph): ok
+        The queue reaches back 1275 ft, to station 5075.
+
+      Mill Lane (side road inside the zone, 25 mph): ok
+        The queue reaches back 100 ft, to side station 100.
+
+      Quarry Road (side road outside the zone, 25 mph): ok
+        The queue reaches back 650 ft, to side station 150.
+
+      Farm Lane (side road inside the zone, 25 mph): ok
+        The queue reaches back 50 ft, to side station 50.
+
+      PASS: no problems on any of 5 approaches.
+      """)
   })
 }
 
