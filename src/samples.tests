@@ -8,6 +8,11 @@ pub const tables_json: Str = embed "../examples/tables.json"
 pub const ridge_road_json: Str = embed "../examples/ridge-road.json"
 pub const mended_json: Str = embed "../examples/ridge-road-mended.json"
 
+// What the program prints for those examples.
+pub const ridge_road_report: Str = embed "../test/golden/ridge-road.txt"
+pub const ridge_road_suggestion: Str = embed "../test/golden/ridge-road-suggestion.txt"
+pub const mended_report: Str = embed "../test/golden/ridge-road-mended.txt"
+
 pub fn sample_tables() -> Tables { json.decode_strict<Tables>(tables_json) }
 pub fn ridge_road() -> Layout { json.decode_strict<Layout>(ridge_road_json) }
 
