@@ -87,6 +87,24 @@ pub fn knoll_road() -> Layout {
   }
 }
 
+pub const knoll_road_report: Str = """
+  Knoll Road
+  740 vehicles an hour arrive, and taking turns can clear 1310. A cycle takes 150 s.
+
+  Eastbound (main road, 45 mph): ok
+    The queue reaches back 625 ft, to station 2375.
+
+  Westbound (main road, 45 mph): 2 problems
+    The queue reaches back 550 ft, to station 4650.
+    - Flagger hidden: the crest at station 4400 leaves 351 ft of clear view to the flagger at station 4100. Drivers need 360 ft.
+    - Queue hidden at station 4100 to 4370: the crest at station 4400 leaves 134 ft of clear view to a vehicle at station 4340. Drivers need 360 ft.
+
+  Pit Lane (side road outside the zone, 25 mph): ok
+    The queue reaches back 175 ft, to side station 75.
+
+  FAIL: problems on 1 of 3 approaches.
+  """
+
 pub fn planned(site: Layout, seconds: Int) -> Layout { Layout { ..site, cycle_seconds: seconds } }
 
 // A flat side road with no signs and no flagger.
