@@ -105,6 +105,24 @@ pub const knoll_road_report: Str = """
   FAIL: problems on 1 of 3 approaches.
   """
 
+// Each flagger is just behind a knoll. The survey runs from station `from` to `to`.
+pub fn two_knolls(from: Station, to: Station) -> Layout {
+  Layout {
+    ..busy_road([]),
+    name: "Two Knolls",
+    profile: [
+      (from, 100.0),
+      (2400, 100.0),
+      (2700, 112.0),
+      (3000, 100.0),
+      (4100, 100.0),
+      (4400, 112.0),
+      (4700, 100.0),
+      (to, 100.0),
+    ],
+  }
+}
+
 pub fn planned(site: Layout, seconds: Int) -> Layout { Layout { ..site, cycle_seconds: seconds } }
 
 // A flat side road with no signs and no flagger.

@@ -5,6 +5,7 @@ import ../main { failed, run_on, with_tool }
 import ../profile { Profile }
 import ../samples {
   busy_road, knoll_road, knoll_road_report, planned, posted, ridge_road, sample_tables, side_road,
+  two_knolls,
 }
 import ../tables { Row, Tables }
 
@@ -39,9 +40,53 @@ test "an overloaded lane gets no suggestion" with scenarios {
 test "a planned cycle that's too short gets no suggestion, and is never changed" with scenarios {
   site = planned(busy_road([]), 142)
   with_tool(() => {
-    expect run_on(site, options: "--suggest 50 --save new")
-      == failed("{run_on(site).stdout}\nNo suggestion: the lane is overloaded.")
+    answer = run_on(site, options: each("--suggest 50", "--suggest 50 --save new"))
+    expect answer == failed("{run_on(site).stdout}\nNo suggestion: the lane is overloaded.")
+    expect answer == failed("""
+      Busy Road
+      700 vehicles an hour arrive, and taking turns can clear 1310. The planned cycle takes 142 s.
+      OVER CAPACITY at that cycle: clearing the traffic takes at least 143 s.
+
+      Eastbound (main road, 45 mph): 1 problem
+        - Endless queue: it would outgrow any signs, since traffic can't be cleared.
+
+      Westbound (main road, 45 mph): 1 problem
+        - Endless queue: it would outgrow any signs, since traffic can't be cleared.
+
+      FAIL: problems on 2 of 2 approaches.
+
+      No suggestion: the lane is overloaded.
+      """)
     expect read_file("new") is none
+  })
+}
+
+// Either flagger can get past its knoll, but a zone that covers both overloads the lane.
+test "nobody is named if each approach passes at some pair, but never all at once" with scenarios {
+  var site = two_knolls(-6000, 13_000), agency = sample_tables()
+  (site.up.vph, site.down.vph) = (630, 620)
+  for edit spacing in agency.main_road[0].signs { spacing.max_ft = 2000 }
+  with_tool(() => {
+    expect run_on(site, agency, "--suggest 300") == failed("""
+      Two Knolls
+      1250 vehicles an hour arrive, and taking turns can clear 1310. A cycle takes 456 s.
+
+      Eastbound (main road, 45 mph): 3 problems
+        The queue reaches back 3000 ft, to station 0.
+        - Queue beyond the signs: it ends 1500 ft before the first sign, at station 1500. Drivers need 360 ft of warning.
+        - Flagger hidden: the crest at station 2700 leaves 351 ft of clear view to the flagger at station 3000. Drivers need 360 ft.
+        - Queue hidden at station 2730 to 3000: the crest at station 2700 leaves 134 ft of clear view to a vehicle at station 2760. Drivers need 360 ft.
+
+      Westbound (main road, 45 mph): 3 problems
+        The queue reaches back 2950 ft, to station 7050.
+        - Queue beyond the signs: it ends 1450 ft before the first sign, at station 5600. Drivers need 360 ft of warning.
+        - Flagger hidden: the crest at station 4400 leaves 351 ft of clear view to the flagger at station 4100. Drivers need 360 ft.
+        - Queue hidden at station 4100 to 4370: the crest at station 4400 leaves 134 ft of clear view to a vehicle at station 4340. Drivers need 360 ft.
+
+      FAIL: problems on 2 of 2 approaches.
+
+      No suggestion: no pair of flagger stations passes.
+      """)
   })
 }
 

@@ -119,6 +119,14 @@ test "a planned cycle has to be whole seconds" with scenarios {
   })
 }
 
+test "a speed between two of the main road's rows is never guessed at" with scenarios {
+  var site = busy_road([])
+  site.down.mph = 50
+  with_tool(() => {
+    expect run_on(site) == refused("agency: main_road has no row for 50 mph")
+  })
+}
+
 test "an unknown warning sign is refused by name, even in an unused row" with scenarios {
   var agency = sample_tables()
   agency.side_road_inside[0].warning_sign = "BE PREPARED TO STOP"

@@ -15,6 +15,49 @@ test "a layout fails with 1, and passes with 0 once it's mended" with scenarios 
   })
 }
 
+// Oak Lane joins just before the first sign, and Elm Lane right at it. Fir Lane's sign is too near
+// its junction to warn of a queue there, but the queue stops 25 ft short.
+test "a side road outside the zone has the main road's signs or its own, to the foot"
+    with scenarios {
+  var site = busy_road([
+    quiet_road("Oak Lane", 1499),
+    quiet_road("Elm Lane", 1500),
+    SideRoad { ..quiet_road("Ash Lane", 1000), signs: posted([(501, "ROAD WORK AHEAD")]) },
+    SideRoad { ..quiet_road("Fir Lane", 2275), signs: posted([(130, "ROAD WORK AHEAD")]) },
+  ])
+  site.down.mph = 55
+  site.down.signs = series_at(6601, 5100, 4600)
+  with_tool(() => {
+    expect run_on(site) == failed("""
+      Busy Road
+      740 vehicles an hour arrive, and taking turns can clear 1310. A cycle takes 150 s.
+
+      Eastbound (main road, 45 mph): ok
+        The queue reaches back 700 ft, to station 2300.
+
+      Westbound (main road, 55 mph): 1 problem
+        The queue reaches back 475 ft, to station 4575.
+        - Sign too far: ROAD WORK AHEAD at station 6601 is 1501 ft before ONE LANE ROAD AHEAD. The table allows 1500 ft.
+
+      Oak Lane (side road outside the zone, 25 mph): ok
+        The queue reaches back 700 ft, to station 2300.
+
+      Elm Lane (side road outside the zone, 25 mph): 1 problem
+        The queue reaches back 700 ft, to station 2300.
+        - No warning: this approach needs ROAD WORK AHEAD.
+
+      Ash Lane (side road outside the zone, 25 mph): 1 problem
+        The queue reaches back 700 ft, to station 2300.
+        - Sign too far: ROAD WORK AHEAD at side station 501 is 501 ft before the stop at side station 0. The table allows 500 ft.
+
+      Fir Lane (side road outside the zone, 25 mph): ok
+        The queue reaches back 700 ft, to station 2300.
+
+      FAIL: problems on 3 of 6 approaches.
+      """)
+  })
+}
+
 test "a crest can't hide the junction of a road that the main road's signs serve" with scenarios {
   var road = quiet_road("Hill Road", 6000)
   road.profile = [(0, 100.0), (80, 108.0), (800, 108.0)]

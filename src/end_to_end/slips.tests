@@ -51,6 +51,16 @@ test "a slip in a side road's survey names that road" with scenarios {
   })
 }
 
+test "a slip in the middle of a side road's survey is refused at its own line" with scenarios {
+  points = "[\n[0, 498.4],\n[400, 494.0],\n[80, 492.0],\n[800, 490.0]\n]"
+  with_tool(() => {
+    write_file("layout", ridge_road_json.replace("[[0, 498.4], [800, 490.0]]", points))
+    expect run_command("layout -t tables") == refused(
+      `layout:34: "side_roads[1].profile": Quarry Road's side station 80 isn't above the one before it`
+    )
+  })
+}
+
 test "any survey is refused at its first station that doesn't rise" (seed: u64) with scenarios {
   var rng = random.new(seed)
   var stations = List.filled_by(2 + rng.below(30), index => 50 * index - 100)
@@ -90,6 +100,16 @@ test "any table is refused at its first repeated speed" (seed: u64) with scenari
     line = write_items(edit rng, "agency", agency.json(), agency.at(kind.name).json(), rows) + slip
     expect run_command("ridge -t agency")
       == refused("agency:{line}: \"{kind.name}\": has two rows for one speed, {speeds[slip]} mph")
+  })
+}
+
+test "a sign that a row repeats in another spelling is refused at its own line" with scenarios {
+  slipped =
+    tables_json.replace(`"FLAGGER AHEAD", "min_ft": 500`, `"Road Work Ahead", "min_ft": 500`)
+  with_tool(() => {
+    write_file("agency", slipped)
+    expect run_command("ridge -t agency")
+      == refused(`agency:24: "main_road[1].signs": has Road Work Ahead twice`)
   })
 }
 
