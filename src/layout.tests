@@ -1,14 +1,11 @@
-const example: Str = embed "../examples/ridge-road.json"
+import ./samples { layout_refusal, ridge_road, ridge_road_json }
 
-fn changed(from: Str, to: Str) -> Layout { json.decode_strict<Layout>(example.replace(from, to)) }
-
-fn refusal(from: Str, to: Str) -> Text {
-  _ = changed(from, to) catch e { return "{e}" }
-  "accepted"
+fn changed(from: Str, to: Str) -> Layout {
+  json.decode_strict<Layout>(ridge_road_json.replace(from, to))
 }
 
 test "side traffic joins the queue on its own side, and all of it shares the lane" {
-  layout = json.decode_strict<Layout>(example)
+  layout = ridge_road()
   expect layout.vph_at_flagger(:up) == 420
   expect layout.vph_at_flagger(:down) == 260 + 30
   expect layout.total_vph() == 420 + 260 + 20 + 30
@@ -26,18 +23,20 @@ test "the work zone includes both flaggers' stations" {
 }
 
 test "a layout that makes no sense is refused" {
-  expect refusal("3800", "3000") == "up.flagger has to be at a lower station than down.flagger"
+  expect layout_refusal("3800", "3000")
+    == "up.flagger has to be at a lower station than down.flagger"
   expect changed(`4300,`, `4300, "flagger": 20,`).refuse_stray_flagger() fails StrayFlagger {
     road: "Quarry Road",
   }
 
-  expect refusal(`3500,`, `3500, "flagger": -1,`) == `"side_roads[0].flagger": must be at least 0`
-  expect refusal("[2400,", each("[2300,", "[2299,"))
+  expect layout_refusal(`3500,`, `3500, "flagger": -1,`)
+    == `"side_roads[0].flagger": must be at least 0`
+  expect layout_refusal("[2400,", each("[2300,", "[2299,"))
     == `"profile": needs at least two points, with rising stations`
-  expect refusal(", [800, 502.0]", "")
+  expect layout_refusal(", [800, 502.0]", "")
     == `"side_roads[0].profile": needs at least two points, with rising stations`
-  expect refusal("1950", "1950.5") == `"up.signs[0].at": must be a whole number`
-  expect refusal(`"vph": 420`, `"vph": -1`) == `"up.vph": must be 0 to 100000`
+  expect layout_refusal("1950", "1950.5") == `"up.signs[0].at": must be a whole number`
+  expect layout_refusal(`"vph": 420`, `"vph": -1`) == `"up.vph": must be 0 to 100000`
 }
 
 test "a speed or a count that's left out is never assumed" {
@@ -48,5 +47,5 @@ test "a speed or a count that's left out is never assumed" {
     ("side_roads[0].mph", `"mph": 25,`),
     ("side_roads[0].vph", `"vph": 20,`),
   )
-  expect refusal(written, "") == "\"{field}\": is needed"
+  expect layout_refusal(written, "") == "\"{field}\": is needed"
 }

@@ -1,5 +1,5 @@
 // Layouts and tables for other modules' tests to start from.
-import json
+import json { Json }
 import ./layout { Direction, Layout, Setback, SideRoad, Sign }
 import ./tables { Tables }
 import ./units { Station }
@@ -15,6 +15,18 @@ pub const mended_report: Str = embed "../test/golden/ridge-road-mended.txt"
 
 pub fn sample_tables() -> Tables { json.decode_strict<Tables>(tables_json) }
 pub fn ridge_road() -> Layout { json.decode_strict<Layout>(ridge_road_json) }
+
+fn refusal<T: Json + Owned>(file: Str) -> Text {
+  _ = json.decode_strict<T>(file) catch e { return "{e}" }
+  "accepted"
+}
+
+// What the reader says of an example once `from` is changed to `to`.
+pub fn layout_refusal(from: Str, to: Str) -> Text {
+  refusal<Layout>(ridge_road_json.replace(from, to))
+}
+
+pub fn tables_refusal(from: Str, to: Str) -> Text { refusal<Tables>(tables_json.replace(from, to)) }
 
 pub fn posted(signs: [(Station, Str)]) -> List<Sign> {
   signs.map(((at, sign)) => Sign { at, sign })
