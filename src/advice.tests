@@ -2,10 +2,9 @@
 import json
 import random { Rng }
 import ./layout { Layout, Sign }
-import ./model { with_random_cycle }
+import ./random_layouts { random_search, with_random_cycle }
 import ./report
 import ./suggest
-import ./suggest_model { random_search }
 import ./check
 
 fn number(digits: Str) -> Int { digits.to_int() else panic("it's a whole number") }

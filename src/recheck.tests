@@ -1,7 +1,7 @@
 import random
 import ./check
-import ./model { random_case, with_random_cycle }
 import ./pairs
+import ./random_layouts { random_case, with_random_cycle }
 import ./samples { flat_road, sample_tables }
 
 fn full_verdicts(site: Layout, agency: Tables) -> List<Bool> {

@@ -2,10 +2,10 @@
 // asks the full check about each foot that it widens a gap by, and shares no other code with the
 // search.
 import json
-import random { Rng }
+import random
 import ./check { Problem }
 import ./layout { Layout, Sign }
-import ./model { random_case, with_random_cycle }
+import ./random_layouts { random_search, with_random_cycle }
 import ./report
 import ./suggest { Step }
 import ./tables { Row, Tables }
@@ -143,25 +143,6 @@ fn model_answer(site: Layout, agency: Tables, step: Step) -> Answer {
   }
 
   :no_pair(lines)
-}
-
-// Some speeds lose their row for inside the zone.
-pub fn random_search(edit rng: Rng) -> (Layout, Tables, Step) {
-  var (site, agency) = random_case(edit rng)
-
-  // With a quicker zone and a longer cycle, fewer pairs are overloaded.
-  if rng.below(3) > 0 {
-    site.zone_mph += 30
-    agency.queues.longest_cycle_seconds += 60
-  }
-
-  if rng.below(4) == 0 {
-    inside = site.side_roads.filter(road => site.heading_from(road) is none)
-    agency.side_road_inside =
-      agency.side_road_inside.filter(row => inside.any(road => road.mph == row.mph))
-  }
-
-  (site, agency, 10 + rng.below(15))
 }
 
 fn expect_the_models_answer(site: Layout, agency: Tables, step: Step) {
