@@ -10,6 +10,11 @@ import ./signs
 import ./tables { Heights, QueueRules, Row, Tables }
 import ./units { Mph }
 
+const no_limit_ft = Int.max_value()
+
+// Every sign in a random layout is nearer its stop than this.
+const beyond_signs_ft = 100
+
 fn row_for(rows: [Row], mph: Mph) -> Row { rows.filter(row => row.mph == mph)[0] }
 
 // A sign is given by its rank in the series and its feet before the stop.
@@ -85,7 +90,7 @@ data Drive {
   heights: Heights,
   stop: Int,
   back: Int,
-  joined_ft: Int = 999,
+  joined_ft: Int = no_limit_ft,
   is_side_road: Bool = false,
 }
 
@@ -106,7 +111,7 @@ fn Drive.level(self, feet: Int) -> Int? {
 // The signs that are passed, in order, as their rank and the feet left to go.
 fn Drive.signs_met(self) -> List<(Int, Int)> {
   var met = List<(Int, Int)>()
-  for feet in reverse 1..min(@joined_ft, 100) {
+  for feet in reverse 1..min(@joined_ft, beyond_signs_ft) {
     for rank, spacing in @row.signs {
       if @signs.has(Sign { at: @stop + feet * @back, sign: spacing.sign }) {
         met.push((rank, feet))
@@ -172,7 +177,7 @@ fn Drive.read_signs(self, edit verdict: Verdict, onward_ft: Int) {
     (next_rank, next_feet) =
       met[index..].first_where(next => next.0 != rank) else (@row.signs.size, 0)
     spacing = @row.signs[rank]
-    is_spaced = spacing.min_ft <= feet - next_feet <= (spacing.max_ft else 999)
+    is_spaced = spacing.min_ft <= feet - next_feet <= (spacing.max_ft else no_limit_ft)
     if next_rank != rank + 1 or not is_spaced { verdict.has_bad_signs = true }
   }
 }
@@ -269,7 +274,7 @@ fn side_verdict(site: Layout, agency: Tables, road: SideRoad) -> Verdict {
 
   (whole, queue_ft) = main_drive(site, agency, (road.junction - site.up.flagger).sign())
   rest = Drive { ..whole, joined_ft: (road.junction - whole.stop).abs() }
-  is_blocked = (queue_ft else 999) >= rest.joined_ft
+  is_blocked = (queue_ft else no_limit_ft) >= rest.joined_ft
   meets_all = Set.of(rest.signs_met().map(met => met.0)).size == whole.row.signs.size
   if meets_all and not is_blocked and side.signs_met().is_empty() {
     var served = Verdict { ..rest.verdict(queue_ft), uncounted: side.uncounted() }
