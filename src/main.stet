@@ -6,8 +6,9 @@ import system
 import ./check
 import ./layout { DisallowedCycle, Layout, RepeatedName, StrayFlagger }
 import ./report
+import ./search { Step }
 import ./slips
-import ./suggest { Step }
+import ./suggest
 import ./tables { NoRow, Tables, UnknownWarningSign }
 
 // Checks a flagged lane closure against hills, side roads and expected queues. Exits with 0 if the

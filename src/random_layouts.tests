@@ -3,7 +3,7 @@
 import random { Rng }
 import ./layout { Direction, Layout, SideRoad, Sign }
 import ./profile { Point, Profile }
-import ./suggest { Step }
+import ./search { Step }
 import ./tables { Heights, QueueRules, Row, Spacing, Tables }
 import ./units { DecimalFeet, Mph }
 

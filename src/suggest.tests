@@ -7,16 +7,6 @@ fn zone(site: Layout, step: Step) -> (Station, Station)? {
   (layout.up.flagger, layout.down.flagger)
 }
 
-test "a flagger stays, or moves away from the zone by whole steps to a station on the profile" {
-  var site = flat_road()
-  expect stations(site, :up, 1000) == [3000, 2000, 1000, 0]
-  expect stations(site, :down, 1000) == [3800, 4800, 5800, 6800]
-
-  site.profile = [(1, 100.0), (1999, 100.0)]
-  expect stations(site, :up, 1000) == [3000, 1000]
-  expect stations(site, :down, 1000) == [3800]
-}
-
 test "a layout that passes is suggested as it is" {
   expect find(flat_road(), sample_tables(), 10) is :found(layout, _) and layout == flat_road()
 }

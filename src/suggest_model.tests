@@ -7,7 +7,8 @@ import ./check { Problem }
 import ./layout { Layout, Sign }
 import ./random_layouts { random_search, with_random_cycle }
 import ./report
-import ./suggest { Step }
+import ./search { Step }
+import ./suggest
 import ./tables { Row, Tables }
 
 // `no_pair` holds the lines that say why.
