@@ -24,14 +24,8 @@ pub data Outcome { flow: Flow, checked: List<Checked> }
 pub fn Outcome.passes(self) -> Bool { @checked.all(one => one.problems.is_empty()) }
 
 pub fn run(site: Layout, agency: Tables) -> Outcome {
-  // A speed that the tables don't list is never guessed at, and no repeated name, flagger outside
-  // the zone, disallowed cycle or unknown warning sign is ignored. Any other layout gets a verdict.
-  claim succeeds
-    == (safety.has_every_row(site, agency)
-      and safety.has_no_repeated_name(site)
-      and safety.has_no_stray_flagger(site)
-      and safety.has_no_disallowed_cycle(site, agency.queues)
-      and safety.lists_every_warning_sign(agency))
+  // Input that can't be checked is refused, and any other gets a verdict.
+  claim succeeds == safety.is_checkable(site, agency)
 
   // Each direction and each side road is judged, and the layout passes only if all are safe.
   claim if succeeds {

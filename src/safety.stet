@@ -257,3 +257,13 @@ pub spec fn has_every_row(site: Layout, agency: Tables) -> Bool {
     and main_drive(site, agency, :down) is not none
     and every road in site.side_roads { side_drive(site, agency, road) is not none }
 }
+
+// A speed that the tables don't list is never guessed at, and no repeated name, flagger outside the
+// zone, disallowed cycle or unknown warning sign is ignored.
+pub spec fn is_checkable(site: Layout, agency: Tables) -> Bool {
+  has_every_row(site, agency)
+    and has_no_repeated_name(site)
+    and has_no_stray_flagger(site)
+    and has_no_disallowed_cycle(site, agency.queues)
+    and lists_every_warning_sign(agency)
+}

@@ -1,4 +1,6 @@
 // Answers --suggest with the layout that the search finds, or with what stands in the way.
+part proofs/agreement
+
 import ./check { Outcome }
 import ./layout { Layout, SideRoad }
 import ./pairs
@@ -92,6 +94,19 @@ pub fn find(site: Layout, agency: Tables, step: Step) -> Suggestion {
   })
 }
 
+// If the check accepts a layout, it neither refuses nor fails a suggestion for it.
+pub proof fn the_check_passes_a_suggestion(given: Layout, found: Layout, agency: Tables) {
+  require safety.is_checkable(given, agency)
+  require promises.is_rearranged(given, found), promises.passes(found, agency)
+
+  claim safety.is_checkable(found, agency)
+  claim if check.run(found, agency) returns outcome { outcome.passes() }
+
+  // These are its two halves.
+  names_stay_apart(given, found)
+  the_check_agrees(found, agency)
+}
+
 fn never_passed(site: Layout, searched: Search) -> List<Name> {
   var names = List<Name>()
   for index, name in site.approach_names() {
@@ -117,20 +132,4 @@ fn unplanned_seconds(site: Layout, agency: Tables, step: Step) -> CycleSeconds? 
   if site.cycle_seconds is none { return none }
   found = try search.run(Layout { ..site, cycle_seconds: none }, agency, step).best
   queues.flow(found, agency.queues).cycle_seconds
-}
-
-// Rearranging a layout never makes two of its names alike.
-pub proof fn names_stay_apart(given: Layout, trial: Layout) {
-  require promises.is_rearranged(given, trial), safety.has_no_repeated_name(given)
-
-  claim safety.has_no_repeated_name(trial)
-}
-
-// If a layout with no repeated name is said to pass, the check neither refuses it nor fails it.
-pub proof fn the_check_agrees(site: Layout, agency: Tables) {
-  require promises.passes(site, agency)
-
-  claim safety.has_every_row(site, agency) and safety.has_no_stray_flagger(site)
-  claim safety.has_no_disallowed_cycle(site, agency.queues)
-  claim if check.run(site, agency) returns outcome { outcome.passes() }
 }
