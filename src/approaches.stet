@@ -222,7 +222,7 @@ fn Scene.side_road_inside(self, road: SideRoad) -> Approach {
   claim if succeeds { lacks_only_own_signs(result, road, @site, @agency) }
 
   row = @agency.row(:side_road_inside, road.mph)
-  track = Track { road: :side, ruler: Ruler { end: road.flagger else 0, heading: :down } }
+  track = Track { road: :side, ruler: road.ruler() }
   end: End = if road.flagger is none { :open_lane } else { :flagger }
   queue_ft = @queue_ft(road.vph)
   Approach {
@@ -256,7 +256,7 @@ fn Scene.side_road_outside(self, road: SideRoad, heading: Heading) -> Approach {
   row = @agency.row(:side_road_outside, road.mph)
   through = @main_road(heading)
   junction_ft = @site.ruler(heading).feet_before(road.junction)
-  track = Track { road: :side, ruler: Ruler { end: 0, heading: :down }, onward_ft: junction_ft }
+  track = Track { road: :side, ruler: road.ruler(), onward_ft: junction_ft }
   own_signing = signing_on(track, road.signs, row)
   passed = through.signing.placed.filter(sign => sign.feet < junction_ft)
 

@@ -64,6 +64,9 @@ pub fn Layout.ruler(self, heading: Heading) -> Ruler {
   Ruler { end: @direction(heading).flagger, heading }
 }
 
+// Measures a side road back from its flagger, or from its junction if it has none.
+pub fn SideRoad.ruler(self) -> Ruler { Ruler { end: @flagger else 0, heading: :down } }
+
 pub fn Layout.zone_ft(self) -> Int { @down.flagger - @up.flagger }
 
 // Returns the way that a side road's drivers turn to reach the work zone, or none if they come out

@@ -2,7 +2,7 @@
 part proofs/verdicts
 
 import ./layout { Layout, SideRoad, Sign }
-import ./profile { Heading, Ruler }
+import ./profile { Heading }
 import ./promises
 import ./queues
 import ./safety { Drive }
@@ -15,14 +15,14 @@ pub type Checker { up: Sightlines, down: Sightlines, sides: List<Sightlines> }
 
 // The checker has this layout's ground and these tables' heights, and can see its stops.
 pub spec fn Checker.is_for(self, site: Layout, agency: Tables) -> Bool {
-  @up.is_for(site.profile, Ruler { end: site.up.flagger, heading: :up }, agency.heights)
-    and @down.is_for(site.profile, Ruler { end: site.down.flagger, heading: :down }, agency.heights)
+  @up.is_for(site.profile, site.ruler(:up), agency.heights)
+    and @down.is_for(site.profile, site.ruler(:down), agency.heights)
     and @sides.size == site.side_roads.size
     and every index, road in site.side_roads { is_for_road(@sides[index], road, agency) }
 }
 
 spec fn is_for_road(ground: Sightlines, road: SideRoad, agency: Tables) -> Bool {
-  ground.is_for(road.profile, Ruler { end: road.flagger else 0, heading: :down }, agency.heights)
+  ground.is_for(road.profile, road.ruler(), agency.heights)
 }
 
 pub fn Checker.new(site: Layout, agency: Tables) -> Checker {
@@ -31,9 +31,7 @@ pub fn Checker.new(site: Layout, agency: Tables) -> Checker {
   Checker {
     up: Sightlines(site.profile, site.ruler(:up), agency.heights),
     down: Sightlines(site.profile, site.ruler(:down), agency.heights),
-    sides: site.side_roads.map(road => {
-      Sightlines(road.profile, Ruler { end: road.flagger else 0, heading: :down }, agency.heights)
-    }),
+    sides: site.side_roads.map(road => Sightlines(road.profile, road.ruler(), agency.heights)),
   }
 }
 

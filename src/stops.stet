@@ -94,7 +94,7 @@ pub fn on_side_road(site: Layout, agency: Tables, cycle: CycleSeconds, road: Sid
   claim succeeds == (safety.side_drive(site, agency, road) is not none)
   claim if succeeds { result.is_on_side_road(site, agency, cycle, road) }
 
-  ruler = Ruler { end: road.flagger else 0, heading: :down }
+  ruler = road.ruler()
   own_ft = queues.length_ft(road.vph, cycle, agency.queues)
   heading = site.heading_from(road)
     else return Stop { row: agency.row(:side_road_inside, road.mph), ruler, queue_ft: own_ft }
