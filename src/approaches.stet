@@ -236,6 +236,20 @@ fn Scene.side_road_inside(self, road: SideRoad) -> Approach {
   }
 }
 
+// Which signs have to warn the drivers of a side road outside the zone, and of which queue.
+type Warning =
+  | own_queue        // its own signs, of a queue that forms on it while its junction is blocked
+  | main_road_signs  // the main road's signs, of the main road's queue
+  | own_signs        // its own signs, of the main road's queue
+
+// `passed` is the main road's signs from the junction on. Its queue has no end if it's endless.
+fn warning_for(own: Signing, passed: Signing, main_queue_end: Spot?, junction_ft: Int) -> Warning {
+  stops_short = main_queue_end is some(end) and end.to_go_ft < junction_ft
+  if not stops_short { return :own_queue }
+  if own.placed.is_empty() and has_every_sign(passed.placed, passed.row) { return :main_road_signs }
+  :own_signs
+}
+
 // These drivers turn onto the main road, and then drive what's left of its approach.
 fn Scene.side_road_outside(self, road: SideRoad, heading: Heading) -> Approach {
   proved require safety.feeds(@site, road, heading), road.flagger is none
@@ -257,46 +271,39 @@ fn Scene.side_road_outside(self, road: SideRoad, heading: Heading) -> Approach {
   through = @main_road(heading)
   junction_ft = @site.ruler(heading).feet_before(road.junction)
   track = Track { road: :side, ruler: road.ruler(), onward_ft: junction_ft }
-  own_signing = signing_on(track, road.signs, row)
-  passed = through.signing.placed.filter(sign => sign.feet < junction_ft)
+  own = signing_on(track, road.signs, row)
+  passed = through.signing.joined_at(junction_ft)
+  (signing, queue_end, own_queue_ft): (Signing, Spot?, Int?) = match warning_for(
+    own, passed, through.queue_end, junction_ft,
+  ) {
+    :own_queue => {
+      queue_ft = @queue_ft(road.vph)
+      (own, queue_ft.map(feet => track.spot(feet)), queue_ft)
+    }
+    :main_road_signs => (passed, through.queue_end, none)
+    :own_signs => (own, through.queue_end, none)
+  }
 
-  // For the proof: this is the side road that was supplied, and the rest of the main road.
-  prove safety.side_drive(@site, @agency, road) is some(side)
-    and side.row == row
-    and side.ruler == track.ruler
-    and own_signing.placed == side.counted(road.signs)
-  spec whole = through.legs[0]
-  proof joining_keeps_the_view(@site, @agency, heading, whole, junction_ft)
-
-  var approach = Approach {
+  approach = Approach {
     name: road.name,
     kind: :side_road_outside,
     mph: road.mph,
-    signing: Signing { ..through.signing, placed: passed },
+    signing,
     uncounted: uncounted_on(track, road.signs, row),
-    legs: through.legs.map(leg => leg.joined_at(junction_ft)),
-    queue_end: through.queue_end,
+    legs: [
+      @leg(track, :junction, road.profile, row, own_queue_ft),
+      through.legs[0].joined_at(junction_ft),
+    ],
+    queue_end,
   }
 
-  // For the proof: their leg of the main road is its own, cut short at the junction.
-  prove approach.legs.size == 1 and approach.legs[0] == whole.joined_at(junction_ft)
+  // For the proof: the second leg is the main road's, cut short, and the two are all there is.
+  spec whole = through.legs[0]
+  proof joining_keeps_the_view(@site, @agency, heading, whole, junction_ft)
   prove safety.main_drive(@site, @agency, heading) is some(main)
     and junction_ft == (road.junction - main.ruler.end).abs()
-    and is_clear(approach.legs[0], @agency.heights)
+    and is_clear(approach.legs[1], @agency.heights)
       == main.is_clear(min(whole.length_ft, junction_ft), whole.stopped_ft, true)
-
-  misses_a_sign = not has_every_sign(passed, through.signing.row)
-  is_blocked = not (through.queue_end is some(end) and end.to_go_ft < junction_ft)
-  if misses_a_sign or is_blocked or not own_signing.placed.is_empty() {
-    approach.signing = own_signing
-  }
-
-  // While the main road's queue stands across the junction, another one forms on the side road.
-  queue_ft = if is_blocked { @queue_ft(road.vph) } else { none }
-  if is_blocked { approach.queue_end = queue_ft.map(feet => track.spot(feet)) }
-  approach.legs.insert(0, @leg(track, :junction, road.profile, row, queue_ft))
-
-  // For the proof: the side road's leg and the main road's are all that there is to drive.
   prove is_safe(approach, @agency.heights)
     == (signs.follow_series(approach.signing.placed, approach.signing.row.signs)
       and is_warned_in_time(approach)
@@ -340,6 +347,11 @@ fn Leg.joined_at(self, feet: Size) -> Leg {
     stopped_ft: min(@stopped_ft, feet),
     length_ft: min(@length_ft, feet),
   }
+}
+
+// The signs that such a driver passes. One that's right at the junction isn't among them.
+fn Signing.joined_at(self, feet: Size) -> Signing {
+  Signing { track: @track, row: @row, placed: @placed.filter(sign => sign.feet < feet) }
 }
 
 fn signing_on(track: Track, posted: [Sign], row: Row) -> Signing {

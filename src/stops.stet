@@ -150,6 +150,9 @@ pub fn Stop.is_side_road_warned(
   own = @counted(road.signs)
   if @queue_ft >= 0 or not own.is_empty() { return @is_warned(own) }
 
+  // The main road's signs only serve drivers who pass its whole row, but there's no need to ask. If
+  // they miss a sign, the answer is no either way: the main road's series has a fault for them, and
+  // they have no signs of their own. The proof's step for this is a_whole_series_misses_no_sign.
   heading = site.heading_from(road) else panic("a road inside the zone has a queue of its own")
   main = on_main_road(site, agency, cycle, heading)
   junction_ft = main.ruler.feet_before(road.junction)

@@ -122,6 +122,7 @@ proof fn side_road_verdict(
   }
 }
 
+// This is why Stop.is_side_road_warned needn't ask whether the whole row is passed.
 proof fn a_whole_series_misses_no_sign(row: Row, passed: [Placed]) {
   claim if signs.follow_series(passed, row.signs) { safety.has_every_sign(passed, row) }
 }
