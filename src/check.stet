@@ -3,6 +3,7 @@ import unicode
 import ./approaches { Approach, Leg, Spot, Track, is_clear, is_safe }
 import ./layout { Layout }
 import ./queues { Flow }
+import ./refusals { Refusal }
 import ./safety
 import ./sight { BlindSpot, Block }
 import ./signs { Placed }
@@ -100,13 +101,10 @@ pub fn run(site: Layout, agency: Tables) -> Outcome {
     }
   }
 
-  site.refuse_repeated_name()
-  site.refuse_stray_flagger()
-  site.refuse_disallowed_cycle(agency.queues)
-  agency.refuse_unknown_warning_sign()
+  refusals.screen(site, agency)
   flow = queues.flow(site, agency.queues)
-  checked = approaches.list(site, agency, flow.cycle_seconds)
-    .map(approach => Checked { approach, problems: problems(approach, agency.heights) })
+  all = approaches.list(site, agency, flow.cycle_seconds) catch row { fail Refusal.no_row(row) }
+  checked = all.map(approach => Checked { approach, problems: problems(approach, agency.heights) })
   Outcome { flow, checked }
 }
 

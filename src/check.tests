@@ -26,7 +26,7 @@ test "each direction is held to the row for its own speed" {
   site.down.signs = series_at(5300, 4800, 4300)
   expect passes(site)
   site.down.mph = 50
-  expect passes(site) fails tables.NoRow { kind: :main_road, mph: 50 }
+  expect passes(site) fails :no_row(tables.NoRow { kind: :main_road, mph: 50 })
 }
 
 test "the first sign has to lead the queue by the warning distance, to the foot" {
@@ -173,7 +173,7 @@ test "a side road is held to the row for its own speed" {
   road = SideRoad { ..side_road(2500), mph: 35, signs: posted([(300, "ROAD WORK AHEAD")]) }
   site = Layout { ..flat_road(), side_roads: [road] }
   expect run(site, agency).checked[2].problems is [:sign(:too_close(_, 300, 301))]
-  expect passes(site) fails tables.NoRow { kind: :side_road_outside, mph: 35 }
+  expect passes(site) fails :no_row(tables.NoRow { kind: :side_road_outside, mph: 35 })
 }
 
 test "a rise that hides the queue from the tables' driver hides nothing from a taller one" {
@@ -222,5 +222,5 @@ test "a warning sign has to be in its own row, even one that no approach uses" {
   }
 
   row.warning_sign = if kind == :main_road { "ONE LANE" } else { "ONE LANE ROAD AHEAD" }
-  expect run(flat_road(), agency) fails tables.UnknownWarningSign { .. }
+  expect run(flat_road(), agency) fails :unknown_warning_sign(_, _, _)
 }

@@ -1,10 +1,7 @@
 // The contractor's layout: the road, its side roads, the signs and the traffic counts.
 import json { Json }
-import unicode
 import ./profile { Heading, Profile, Ruler }
-import ./repeats
 import ./safety
-import ./tables { QueueRules }
 import ./units { Mph, Name, Station, Vph }
 
 // The work zone runs from one of the main road's flaggers to the other.
@@ -80,45 +77,6 @@ pub fn Layout.heading_from(self, road: SideRoad) -> Heading? {
 // The names of the approaches, in the report's order.
 pub fn Layout.approach_names(self) -> List<Name> {
   [@up.name, @down.name] + @side_roads.map(road => road.name)
-}
-
-// An approach that has the name of an earlier one.
-pub data RepeatedName { name: Name }
-
-// This isn't in Layout's `where`, whose message couldn't give the name.
-pub fn Layout.refuse_repeated_name(self) {
-  claim succeeds == safety.has_no_repeated_name(self)
-
-  names = @approach_names()
-  if repeats.first(names.map(name => unicode.name_key(name))) is some(index) {
-    fail RepeatedName { name: names[index] }
-  }
-}
-
-// A side road that has a flagger, but joins outside the zone.
-pub data StrayFlagger { road: Name }
-
-// This isn't in Layout's `where`, whose message couldn't name the road.
-pub fn Layout.refuse_stray_flagger(self) {
-  claim succeeds == safety.has_no_stray_flagger(self)
-
-  for road in @side_roads {
-    if road.flagger is not none and @heading_from(road) is not none {
-      fail StrayFlagger { road: road.name }
-    }
-  }
-}
-
-// A planned cycle that isn't from 1 s to the agency's longest.
-pub data DisallowedCycle { longest_seconds: Int }
-
-// This isn't in the field's type, since the limit comes from the tables.
-pub fn Layout.refuse_disallowed_cycle(self, rules: QueueRules) {
-  claim succeeds == safety.has_no_disallowed_cycle(self, rules)
-
-  if @cycle_seconds is some(planned) and not (1 <= planned <= rules.longest_cycle_seconds) {
-    fail DisallowedCycle { longest_seconds: rules.longest_cycle_seconds }
-  }
 }
 
 // The traffic that one of the main road's flaggers stops. The counts don't say which way side

@@ -1,4 +1,5 @@
-import ./samples { layout_refusal, ridge_road, ridge_road_json }
+import ./refusals
+import ./samples { layout_refusal, ridge_road, ridge_road_json, sample_tables }
 
 fn changed(from: Str, to: Str) -> Layout {
   json.decode_strict<Layout>(ridge_road_json.replace(from, to))
@@ -25,10 +26,10 @@ test "the work zone includes both flaggers' stations" {
 test "a layout that makes no sense is refused" {
   expect layout_refusal("3800", "3000")
     == "up.flagger has to be at a lower station than down.flagger"
-  expect changed(`4300,`, `4300, "flagger": 20,`).refuse_stray_flagger() fails StrayFlagger {
-    road: "Quarry Road",
-  }
-
+  expect refusals.screen(
+    changed(`4300,`, `4300, "flagger": 20,`),
+    sample_tables(),
+  ) fails :stray_flagger("Quarry Road")
   expect layout_refusal(`3500,`, `3500, "flagger": -1,`)
     == `"side_roads[0].flagger": must be at least 0`
   expect layout_refusal("[2400,", each("[2300,", "[2299,"))

@@ -4,12 +4,13 @@ import io
 import json { Json }
 import system
 import ./check
-import ./layout { DisallowedCycle, Layout, RepeatedName, StrayFlagger }
+import ./layout { Layout }
+import ./refusals { Refusal }
 import ./report
 import ./search { Step }
 import ./slips
 import ./suggest
-import ./tables { NoRow, Tables, UnknownWarningSign }
+import ./tables { Tables }
 
 // Checks a flagged lane closure against hills, side roads and expected queues. Exits with 0 if the
 // layout passes, 1 if it fails, and 2 if it couldn't be checked.
@@ -58,6 +59,11 @@ fn name_is_taken(file: cli.File) -> BadInput {
   BadInput { message: "{file.text()}: already exists, and --save never replaces anything" }
 }
 
+// If the name can't even be looked up, that's for the write to report.
+fn refuse_taken_name(file: cli.File) {
+  if (io.exists(file.path()) catch _ { false }) { fail name_is_taken(file) }
+}
+
 // Returns the error if the write fails, so that the report can still be printed.
 fn save(file: cli.File, site: Layout) -> io.Error? {
   io.save_new(file.path(), site.file_text()) catch e {
@@ -99,29 +105,10 @@ fn run(options: Options) -> Exit {
     }
   }
 
-  // If the name can't even be looked up, that's for the write to report.
-  if options.save is some(file) and (io.exists(file.path()) catch _ { false }) {
-    fail name_is_taken(file)
-  }
-
+  if options.save is some(file) { refuse_taken_name(file) }
   site = load<Layout>(options.layout)
   agency = load<Tables>(options.tables)
-  outcome = check.run(site, agency) catch failure {
-    message = match failure {
-      RepeatedName(e) => "{options.layout.text()}: each approach needs a name of its own, and "
-        + "{e.name} repeats an earlier one"
-      StrayFlagger(e) => "{options.layout.text()}: only a side road inside the work zone can have "
-        + "a flagger, and {e.road} is outside"
-      DisallowedCycle(e) => "{options.layout.text()}: cycle_seconds must be 1 to "
-        + "{e.longest_seconds}, which is the tables' longest_cycle_seconds"
-      UnknownWarningSign(e) => "{options.tables.text()}: the {e.kind.name} row for {e.mph} mph has "
-        + "the warning_sign {e.name}, which isn't one of its signs"
-      NoRow(e) => "{options.tables.text()}: {e.kind.name} has no row for {e.mph} mph"
-    }
-
-    fail BadInput { message }
-  }
-
+  outcome = check.run(site, agency)
   var printed = report.text(site.name, outcome), save_error: io.Error? = none
   if options.step is some(step) {
     suggestion = suggest.find(site, agency, step)
@@ -149,6 +136,8 @@ fn main() -> u8 {
   exit = run(options) catch failure {
     return match failure {
       BadInput(input) => stop(:not_checked, input.message)
+      Refusal(refusal) =>
+        stop(:not_checked, refusal.message(options.layout.text(), options.tables.text()))
       NotSaved(e) => stop(:output_lost, "the suggestion wasn't saved: {e.cause.unquoted()}")
       io.Error(e) => stop(:output_lost, "the report is incomplete: {e}")
     }

@@ -72,9 +72,6 @@ pub type RoadKind = main_road | side_road_inside | side_road_outside
 
 pub data NoRow { kind: RoadKind, mph: Mph }
 
-// A row's `warning_sign` isn't one of its signs.
-pub data UnknownWarningSign { kind: RoadKind, mph: Mph, name: Name }
-
 fn has_distinct_speeds(rows: [Row]) -> Bool { Set.of(rows.map(row => row.mph)).size == rows.size }
 
 fn has_distinct_signs(series: [Spacing]) -> Bool {
@@ -86,18 +83,6 @@ pub fn Tables.rows(self, kind: RoadKind) -> [Row] {
     :main_road => @main_road
     :side_road_inside => @side_road_inside
     :side_road_outside => @side_road_outside
-  }
-}
-
-// This isn't in a `where` on Row, whose message couldn't give the name.
-pub fn Tables.refuse_unknown_warning_sign(self) {
-  claim succeeds == safety.lists_every_warning_sign(self)
-
-  for kind in RoadKind.all {
-    for row in @rows(kind) {
-      name = row.warning_sign else continue
-      if not row.names(name) { fail UnknownWarningSign { kind, mph: row.mph, name } }
-    }
   }
 }
 
