@@ -1,6 +1,5 @@
 // Why a layout and tables that could be read still can't be checked. None of these rules is in a
 // type's `where`, since each needs both files, or has to name what's at fault.
-import unicode
 import ./layout { Layout }
 import ./repeats
 import ./safety
@@ -41,9 +40,7 @@ fn refuse_repeated_name(site: Layout) {
   claim succeeds == safety.has_no_repeated_name(site)
 
   names = site.approach_names()
-  if repeats.first(names.map(name => unicode.name_key(name))) is some(index) {
-    fail Refusal.repeated_name(names[index])
-  }
+  if repeats.first_name(names) is some(index) { fail Refusal.repeated_name(names[index]) }
 }
 
 fn refuse_stray_flagger(site: Layout) {

@@ -1,7 +1,6 @@
 // The reader blames a whole list for breaking its `where`, in words that can't name an item. This
 // looks through the refused file for the item at fault.
 import json { Node }
-import unicode
 import ./repeats
 import ./tables { RoadKind }
 
@@ -72,13 +71,13 @@ fn falling_station(points: [Node], side_road: Node?) -> Fault? {
 }
 
 fn repeated_speed(rows: [Node]) -> Fault? {
-  speeds = rows.map(row => "{row.at("mph").int()} mph")
+  speeds = rows.map(row => row.at("mph").int())
   index = try repeats.first(speeds)
-  Fault { index, reason: "has two rows for one speed, {speeds[index]}" }
+  Fault { index, reason: "has two rows for one speed, {speeds[index]} mph" }
 }
 
 fn repeated_sign(series: [Node]) -> Fault? {
   names = series.map(spacing => spacing.at("sign").text())
-  index = try repeats.first(names.map(name => unicode.name_key(name)))
+  index = try repeats.first_name(names)
   Fault { index, reason: "has {names[index]} twice" }
 }

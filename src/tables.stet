@@ -1,6 +1,7 @@
 // The agency's tables. Every distance that a layout is held to comes from here, with no defaults.
 import json { Json }
 import unicode
+import ./repeats
 import ./safety
 import ./units { Feet, Height, Mph, Name, Vph }
 
@@ -72,10 +73,10 @@ pub type RoadKind = main_road | side_road_inside | side_road_outside
 
 pub data NoRow { kind: RoadKind, mph: Mph }
 
-fn has_distinct_speeds(rows: [Row]) -> Bool { Set.of(rows.map(row => row.mph)).size == rows.size }
+fn has_distinct_speeds(rows: [Row]) -> Bool { repeats.first(rows.map(row => row.mph)) is none }
 
 fn has_distinct_signs(series: [Spacing]) -> Bool {
-  Set.of(series.map(spacing => unicode.name_key(spacing.sign))).size == series.size
+  repeats.first_name(series.map(spacing => spacing.sign)) is none
 }
 
 pub fn Tables.rows(self, kind: RoadKind) -> [Row] {
