@@ -1,11 +1,8 @@
 // Follows a suggestion as a contractor would, knowing only the layout and the printed lines.
 import json
 import random { Rng }
-import ./layout { Layout, Sign }
-import ./random_layouts { random_search, with_random_cycle }
-import ./report
-import ./suggest
 import ./check
+import ./random_layouts { random_search, with_random_cycle }
 
 fn number(digits: Str) -> Int { digits.to_int() else panic("it's a whole number") }
 
@@ -64,8 +61,8 @@ test "doing just what's printed gives the layout that's saved, and it passes" (s
 
     suggestion = suggest.find(site, agency, step)
     :found(found, _) = suggestion else continue
-    advice = report.advice(site, suggestion)
-    for line in advice.trim().lines()[1..] { follow(edit site, line) }
+    printed = text(site, suggestion)
+    for line in printed.trim().lines()[1..] { follow(edit site, line) }
     expect site == json.decode_strict<Layout>(found.file_text())
     expect check.run(site, agency).passes()
   }

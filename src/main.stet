@@ -3,6 +3,7 @@ import cli
 import io
 import json { Json }
 import system
+import ./advice
 import ./check
 import ./layout { Layout }
 import ./refusals { Refusal }
@@ -88,7 +89,7 @@ fn run(options: Options) -> Exit {
               and used == agency
               and by_ft == step
               and io.printed()
-                == report.text(site.name, outcome).bytes + report.advice(site, suggestion).bytes
+                == report.text(site.name, outcome).bytes + advice.text(site, suggestion).bytes
           }
         }
     }
@@ -112,7 +113,7 @@ fn run(options: Options) -> Exit {
   var printed = report.text(site.name, outcome), save_error: io.Error? = none
   if options.step is some(step) {
     suggestion = suggest.find(site, agency, step)
-    printed.add(report.advice(site, suggestion))
+    printed.add(advice.text(site, suggestion))
     if options.save is some(file) and suggestion is :found(found, _) {
       save_error = save(file, found)
     }

@@ -3,10 +3,10 @@
 // search.
 import json
 import random
+import ./advice
 import ./check { Problem }
 import ./layout { Layout, Sign }
 import ./random_layouts { random_search, with_random_cycle }
-import ./report
 import ./search { Step }
 import ./suggest
 import ./tables { Row, Tables }
@@ -19,8 +19,7 @@ fn answer(site: Layout, agency: Tables, step: Step) -> Answer {
   match suggestion {
     :found(found, _) => :found(found)
     :overloaded => :overloaded
-    :no_pair(_) =>
-      :no_pair(report.advice(site, suggestion).trim().lines()[1..].map(line => "{line}"))
+    :no_pair(_) => :no_pair(advice.text(site, suggestion).trim().lines()[1..].map(line => "{line}"))
   }
 }
 
