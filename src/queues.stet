@@ -113,15 +113,13 @@ pub proof fn a_setback_gains_nothing(near: Layout, far: Layout, rules: QueueRule
     flow(near, rules).cycle_seconds is some(shorter) and shorter <= longer
   }
 
-  turns_only_lengthen(near, far, rules, near.side_roads, far.side_roads)
-  prove safety.arriving_vph(near) == safety.arriving_vph(far)
-  prove safety.lost_seconds(near, rules) <= safety.lost_seconds(far, rules)
+  turns_only_lengthen(near, far, rules)
   prove if flow(far, rules).shortest_seconds is some(longer) {
     safety.can_clear(near, rules, longer)
   }
 }
 
-spec fn are_moved_back(near: [SideRoad], far: [SideRoad]) -> Bool {
+pub spec fn are_moved_back(near: [SideRoad], far: [SideRoad]) -> Bool {
   near.size == far.size and every index, road in near {
     far[index].junction == road.junction
       and far[index].vph == road.vph

@@ -1,34 +1,6 @@
 // Shows that a longer zone never finds a cycle or a row that a shorter one lacked.
 part of pairs
 
-spec fn are_same_roads(near: [SideRoad], far: [SideRoad]) -> Bool {
-  near.size == far.size and every index, road in near {
-    far[index].junction == road.junction
-      and far[index].vph == road.vph
-      and (far[index].flagger else 0) == (road.flagger else 0)
-  }
-}
-
-proof fn turns_only_lengthen(
-  near: Layout,
-  far: Layout,
-  rules: QueueRules,
-  before: [SideRoad],
-  after: [SideRoad],
-) {
-  require far.up.flagger <= near.up.flagger, near.down.flagger <= far.down.flagger
-  require far.zone_mph == near.zone_mph, are_same_roads(before, after)
-
-  claim before.sum(road => road.vph) == after.sum(road => road.vph)
-  claim before.sum(road => safety.side_turn_seconds(near, rules, road))
-    <= after.sum(road => safety.side_turn_seconds(far, rules, road))
-
-  if before.size > 0 {
-    last = before.size - 1
-    turns_only_lengthen(near, far, rules, before[..last], after[..last])
-  }
-}
-
 proof fn a_pass_needs_a_cycle_and_rows(
   given: Layout,
   near: Layout,
@@ -43,9 +15,7 @@ proof fn a_pass_needs_a_cycle_and_rows(
   claim cycle is not none
     and if safety.has_every_row(given, agency) { safety.has_every_row(near, agency) }
 
-  turns_only_lengthen(near, far, agency.queues, near.side_roads, far.side_roads)
-  prove safety.arriving_vph(near) == safety.arriving_vph(far)
-  prove safety.lost_seconds(near, agency.queues) <= safety.lost_seconds(far, agency.queues)
+  queues.turns_only_lengthen(near, far, agency.queues)
   prove every seconds in 1..=3600 {
     if safety.can_clear(far, agency.queues, seconds) {
       safety.can_clear(near, agency.queues, seconds)
