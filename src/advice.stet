@@ -1,15 +1,16 @@
 // Puts a suggestion into words.
-import ./approaches { Approach }
-import ./check { Outcome }
-import ./layout { Direction, Layout, Sign }
+import ./approaches { Road }
+import ./layout { Direction, Layout, SideRoad }
+import ./pairs { Arrangement }
 import ./report { station }
+import ./series { Renewal }
 import ./suggest { Obstacles, Suggestion }
 
 // What to change in the given layout. This follows its report, after a blank line.
 pub fn text(given: Layout, suggestion: Suggestion) -> Text {
   lines: List<Text> = match suggestion {
-    :found(found, _) if found == given => ["Suggestion: change nothing."]
-    :found(found, outcome) => changes(given, found, outcome)
+    :found(found) if found.layout == given => ["Suggestion: change nothing."]
+    :found(found) => changes(given, found)
     :overloaded => ["No suggestion: the lane is overloaded."]
     :no_pair(obstacles) => why_no_pair(obstacles)
   }
@@ -32,44 +33,40 @@ fn why_no_pair(obstacles: Obstacles) -> List<Text> {
   lines
 }
 
-fn changes(given: Layout, found: Layout, outcome: Outcome) -> List<Text> {
-  cycle = outcome.flow.cycle_seconds else panic("a layout that passes has a cycle")
-  zone = "a zone from station {found.up.flagger} to {found.down.flagger}"
-  var lines: List<Text> = ["Suggestion: {zone}, with a cycle of {cycle} s."]
-  lines.append(main_road_changes(given.up, found.up, outcome.checked[0].approach))
-  lines.append(main_road_changes(given.down, found.down, outcome.checked[1].approach))
-  for index, road in found.side_roads {
-    before = given.side_roads[index]
-    if before.flagger is none and road.flagger is some(at) {
-      lines.push("{road.name}: add a flagger at {station(:side, at)}.")
-    }
-
-    if road.signs != before.signs {
-      lines.append(new_series(before.signs, outcome.checked[2 + index].approach))
-    }
+fn changes(given: Layout, found: Arrangement) -> List<Text> {
+  after = found.layout
+  renewals = found.renewals
+  zone = "a zone from station {after.up.flagger} to {after.down.flagger}"
+  var lines: List<Text> = ["Suggestion: {zone}, with a cycle of {found.cycle_seconds} s."]
+  lines.append(main_road_changes(given.up, after.up, renewals.up))
+  lines.append(main_road_changes(given.down, after.down, renewals.down))
+  for index, road in after.side_roads {
+    lines.append(side_road_changes(given.side_roads[index], road, renewals.side_roads[index]))
   }
 
   lines
 }
 
-fn main_road_changes(before: Direction, after: Direction, approach: Approach) -> List<Text> {
+fn main_road_changes(before: Direction, after: Direction, renewal: Renewal) -> List<Text> {
   var lines = List<Text>()
   if after.flagger != before.flagger {
     feet = (after.flagger - before.flagger).abs()
     lines.push("{after.name}: move the flagger back {feet} ft, to {station(:main, after.flagger)}.")
   }
 
-  if after.signs != before.signs { lines.append(new_series(before.signs, approach)) }
-  lines
+  lines + sign_changes(after.name, :main, renewal)
 }
 
-// A new series replaces every old sign that its row names. So it's all that's counted on its road,
-// and is listed in driving order.
-fn new_series(old_signs: [Sign], approach: Approach) -> List<Text> {
-  signing = approach.signing
-  taken_down = old_signs.filter(sign => signing.row.names(sign.sign)).map(sign => {
-    "{approach.name}: take down {sign.sign} at {station(approach.own_road(), sign.at)}."
-  })
+fn side_road_changes(before: SideRoad, after: SideRoad, renewal: Renewal) -> List<Text> {
+  var lines = List<Text>()
+  if before.flagger is none and after.flagger is some(at) {
+    lines.push("{after.name}: add a flagger at {station(:side, at)}.")
+  }
 
-  taken_down + signing.placed.map(sign => "{approach.name}: set {report.posted(sign, signing)}.")
+  lines + sign_changes(after.name, :side, renewal)
+}
+
+fn sign_changes(name: Str, road: Road, renewal: Renewal) -> List<Text> {
+  renewal.taken_down.map(sign => "{name}: take down {sign.sign} at {station(road, sign.at)}.")
+    + renewal.set.map(sign => "{name}: set {sign.sign} at {station(road, sign.at)}.")
 }

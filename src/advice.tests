@@ -2,6 +2,7 @@
 import json
 import random { Rng }
 import ./check
+import ./layout { Sign }
 import ./random_layouts { random_search, with_random_cycle }
 
 fn number(digits: Str) -> Int { digits.to_int() else panic("it's a whole number") }
@@ -60,10 +61,10 @@ test "doing just what's printed gives the layout that's saved, and it passes" (s
     for edit road in site.side_roads { roughen(edit rng, edit road.signs) }
 
     suggestion = suggest.find(site, agency, step)
-    :found(found, _) = suggestion else continue
+    :found(found) = suggestion else continue
     printed = text(site, suggestion)
     for line in printed.trim().lines()[1..] { follow(edit site, line) }
-    expect site == json.decode_strict<Layout>(found.file_text())
+    expect site == json.decode_strict<Layout>(found.layout.file_text())
     expect check.run(site, agency).passes()
   }
 }

@@ -101,8 +101,8 @@ fn run(options: Options) -> Exit {
   claim before io.save_new(_, contents, _) {
     any suggest.find(given, _, _) returned suggestion {
       (any load<Layout>(_) returned loaded { loaded == given })
-        and suggestion is :found(found, _)
-        and contents == found.file_text().bytes
+        and suggestion is :found(found)
+        and contents == found.layout.file_text().bytes
     }
   }
 
@@ -114,8 +114,8 @@ fn run(options: Options) -> Exit {
   if options.step is some(step) {
     suggestion = suggest.find(site, agency, step)
     printed.add(advice.text(site, suggestion))
-    if options.save is some(file) and suggestion is :found(found, _) {
-      save_error = save(file, found)
+    if options.save is some(file) and suggestion is :found(found) {
+      save_error = save(file, found.layout)
     }
   }
 

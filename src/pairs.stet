@@ -5,17 +5,25 @@ import ./layout { Layout, SideRoad, Sign }
 import ./promises
 import ./queues
 import ./safety
-import ./series
+import ./series { Renewal }
 import ./stops { Stop }
 import ./tables { CycleSeconds, NoRow, QueueRules, Tables }
 import ./units { Station }
 
+// The layout for one pair, the cycle that it's checked at, and what was done to its signs.
+pub data Arrangement { layout: Layout, cycle_seconds: CycleSeconds, renewals: Renewals }
+
+pub data Renewals { up: Renewal, down: Renewal, side_roads: List<Renewal> }
+
 // Returns none if the lane would be overloaded, or a side road would have no row.
-pub fn arrange(site: Layout, agency: Tables, up: Station, down: Station) -> Layout? {
+pub fn arrange(site: Layout, agency: Tables, up: Station, down: Station) -> Arrangement? {
   require up <= site.up.flagger, site.down.flagger <= down
 
   claim if result is some(trial) {
-    promises.is_rearranged(site, trial) and trial.up.flagger == up and trial.down.flagger == down
+    promises.is_rearranged(site, trial.layout)
+      and trial.layout.up.flagger == up
+      and trial.layout.down.flagger == down
+      and safety.is_cycle(trial.layout, agency.queues, trial.cycle_seconds)
   }
 
   claim if result is none and safety.has_every_row(site, agency) {
@@ -25,8 +33,10 @@ pub fn arrange(site: Layout, agency: Tables, up: Station, down: Station) -> Layo
   var trial = with_flaggers(site, up, down)
   proof widening_mends_nothing(site, trial, agency, queues.flow(trial, agency.queues).cycle_seconds)
   cycle = try queues.flow(trial, agency.queues).cycle_seconds
-  settle_signs(edit trial, agency, cycle) catch NoRow(_) { return none }
-  trial
+  spec unsigned = trial
+  renewals = settle_signs(edit trial, agency, cycle) catch NoRow(_) { return none }
+  proof signs_leave_the_cycle(unsigned, trial, agency.queues, cycle)
+  Arrangement { layout: trial, cycle_seconds: cycle, renewals }
 }
 
 fn with_flaggers(take site: Layout, up: Station, down: Station) -> Layout {
@@ -52,25 +62,28 @@ spec fn has_only_new_signs(before: Layout, after: Layout) -> Bool {
 }
 
 // The main road goes first, since its signs may serve a side road.
-fn settle_signs(edit trial: Layout, agency: Tables, cycle: CycleSeconds) {
+fn settle_signs(edit trial: Layout, agency: Tables, cycle: CycleSeconds) -> Renewals {
   claim has_only_new_signs(old trial, trial)
   claim if safety.has_every_row(old trial, agency) { succeeds }
 
-  up = stops.on_main_road(trial, agency, cycle, :up)
-  if not up.is_warned_by(trial.up.signs) { renew(edit trial.up.signs, up) }
-
-  down = stops.on_main_road(trial, agency, cycle, :down)
-  if not down.is_warned_by(trial.down.signs) { renew(edit trial.down.signs, down) }
-
+  up = settle_main_road(edit trial.up.signs, stops.on_main_road(trial, agency, cycle, :up))
+  down = settle_main_road(edit trial.down.signs, stops.on_main_road(trial, agency, cycle, :down))
+  var side_roads = List.filled(trial.side_roads.size, Renewal {})
   for index in 0..trial.side_roads.size {
     stop = stops.on_side_road(trial, agency, cycle, trial.side_roads[index])
     if not stop.is_side_road_warned(trial, agency, cycle, trial.side_roads[index]) {
-      renew(edit trial.side_roads[index].signs, stop)
+      side_roads[index] = renew(edit trial.side_roads[index].signs, stop)
     }
   }
+
+  Renewals { up, down, side_roads }
+}
+
+fn settle_main_road(edit posted: List<Sign>, stop: Stop) -> Renewal {
+  if stop.is_warned_by(posted) { Renewal {} } else { renew(edit posted, stop) }
 }
 
 // Where no series will do, the faulty signs stay, and so the approach fails.
-fn renew(edit posted: List<Sign>, stop: Stop) {
-  posted = series.replace(posted, stop.row, stop.ruler, stop.queue_ft) else return
+fn renew(edit posted: List<Sign>, stop: Stop) -> Renewal {
+  series.renew(edit posted, stop.row, stop.ruler, stop.queue_ft)
 }

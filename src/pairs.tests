@@ -3,7 +3,7 @@ import ./layout { SideRoad }
 import ./samples { flat_road, posted, sample_tables, series_at, side_road }
 
 fn arranged(site: Layout, up: Station, down: Station, agency: Tables = sample_tables()) -> Layout {
-  arrange(site, agency, up, down) else panic("it has a cycle and every row")
+  arrange(site, agency, up, down)?.layout else panic("it has a cycle and every row")
 }
 
 fn with_road(road: SideRoad) -> Layout { Layout { ..flat_road(), side_roads: [road] } }

@@ -19,7 +19,7 @@ test "one checker gives the check's verdicts on a layout and its arrangements" (
     expect checker.verdicts(site, agency) == full_verdicts(site, agency)
     for _ in 0..10 {
       (up, down) = (site.up.flagger - rng.below(40), site.down.flagger + rng.below(40))
-      trial = pairs.arrange(site, agency, up, down) else continue
+      trial = pairs.arrange(site, agency, up, down)?.layout else continue
       expect checker.verdicts(trial, agency) == full_verdicts(trial, agency)
     }
   }

@@ -112,7 +112,7 @@ fn describe_block(target: Str, block: Block, track: Track) -> Text {
     + "{target} at {place(track.spot(block.target))}. Drivers need {block.needed_ft} ft."
 }
 
-pub fn posted(sign: Placed, signing: Signing) -> Text {
+fn posted(sign: Placed, signing: Signing) -> Text {
   "{signing.row.signs[sign.rank].sign} at {place(signing.track.spot(sign.feet))}"
 }
 

@@ -1,6 +1,6 @@
 // Tries the pairs of flagger stations, for the passing layout whose main flaggers have moved least.
 import ./layout { Layout }
-import ./pairs
+import ./pairs { Arrangement }
 import ./profile { Heading }
 import ./promises
 import ./recheck { Checker }
@@ -12,7 +12,7 @@ import ./units { Station }
 pub type Step = Int where 10 <= it <= 1000
 
 pub data Search {
-  best: Layout?,
+  best: Arrangement?,
   has_passed: List<Bool>,  // whether each approach, in the report's order, passed at any pair tried
   farthest_up: Station,    // the ends of the longest zone that the step allows, tried or not
   farthest_down: Station,
@@ -69,7 +69,7 @@ pub spec fn passes_at(site: Layout, agency: Tables, up: Station, down: Station) 
   up <= site.up.flagger
     and site.down.flagger <= down
     and pairs.arrange(site, agency, up, down) is some(trial)
-    and promises.passes(trial, agency)
+    and promises.passes(trial.layout, agency)
 }
 
 // This layout's flaggers have moved less in all than that pair's, or as far but with `up` no
@@ -89,11 +89,12 @@ pub spec fn may_be_covered(site: Layout, step: Int, junction: Int) -> Bool {
 spec fn is_settled(
   site: Layout,
   agency: Tables,
-  best: Layout?,
+  best: Arrangement?,
   up: Station,
   down: Station,
 ) -> Bool {
-  not passes_at(site, agency, up, down) or (best is some(found) and is_no_worse(found, up, down))
+  not passes_at(site, agency, up, down)
+    or (best is some(found) and is_no_worse(found.layout, up, down))
 }
 
 proof fn nothing_farther_passes(site: Layout, agency: Tables, up: Int, down: Int) {
@@ -107,14 +108,17 @@ proof fn nothing_farther_passes(site: Layout, agency: Tables, up: Int, down: Int
 pub fn run(site: Layout, agency: Tables, step: Step) -> Search {
   proved require safety.has_every_row(site, agency)
 
-  claim if result.best is some(found) { is_suggestible(site, agency, step, found) }
+  claim if result.best is some(found) {
+    is_suggestible(site, agency, step, found.layout)
+      and safety.is_cycle(found.layout, agency.queues, found.cycle_seconds)
+  }
 
   // If any pair passes, one is found, and no such pair is better.
   claim every up: Station, down: Station {
     if promises.may_stand(site, :up, step, up)
         and promises.may_stand(site, :down, step, down)
         and passes_at(site, agency, up, down) {
-      result.best is some(found) and is_no_worse(found, up, down)
+      result.best is some(found) and is_no_worse(found.layout, up, down)
     }
   }
 
@@ -122,7 +126,7 @@ pub fn run(site: Layout, agency: Tables, step: Step) -> Search {
     (result.farthest_up <= junction <= result.farthest_down) == may_be_covered(site, step, junction)
   }
 
-  var best: Layout? = none, has_passed = List.filled(2 + site.side_roads.size, false)
+  var best: Arrangement? = none, has_passed = List.filled(2 + site.side_roads.size, false)
   var checker = Checker(site, agency)
   (ups, downs) = (stations(site, :up, step), stations(site, :down, step))
   for up_index, up in ups {
@@ -132,7 +136,10 @@ pub fn run(site: Layout, agency: Tables, step: Step) -> Search {
     }
 
     invariant checker.is_for(site, agency)
-    invariant if best is some(found) { is_suggestible(site, agency, step, found) }
+    invariant if best is some(found) {
+      is_suggestible(site, agency, step, found.layout)
+        and safety.is_cycle(found.layout, agency.queues, found.cycle_seconds)
+    }
 
     // Once the lane is overloaded or a side road has no row, it stays so for every longer zone.
     if pairs.arrange(site, agency, up, site.down.flagger) is none {
@@ -141,7 +148,7 @@ pub fn run(site: Layout, agency: Tables, step: Step) -> Search {
     }
 
     for down_index, down in downs {
-      invariant if best is some(found) { found.up.flagger >= up }
+      invariant if best is some(found) { found.layout.up.flagger >= up }
       invariant every near in 0..up_index {
         every other in downs { is_settled(site, agency, best, ups[near], other) }
       }
@@ -150,14 +157,14 @@ pub fn run(site: Layout, agency: Tables, step: Step) -> Search {
       invariant checker.is_for(site, agency)
 
       // The least total move makes the shortest zone. On a tie, the earlier `up` has moved less.
-      if best is some(shortest) and down - up >= shortest.zone_ft() { break }
+      if best is some(shortest) and down - up >= shortest.layout.zone_ft() { break }
 
       trial = pairs.arrange(site, agency, up, down) else {
         proof nothing_farther_passes(site, agency, up, down)
         break
       }
 
-      verdicts = checker.verdicts(trial, agency) catch _ { panic("an arrangement has every row") }
+      verdicts = checker.verdicts(trial.layout, agency) catch _ { panic("it has every row") }
       tally(edit has_passed, verdicts)
       if verdicts.all(passes => passes) { best = trial }
     }

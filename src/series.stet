@@ -88,8 +88,19 @@ fn fresh(row: Row, ruler: Ruler, queue_ft: Int) -> List<Sign>? {
   signs
 }
 
-// Puts a fresh series in place of the posted signs that the row names, and keeps the others.
-pub fn replace(posted: [Sign], row: Row, ruler: Ruler, queue_ft: Int) -> List<Sign>? {
-  signs = try fresh(row, ruler, queue_ft)
-  posted.filter(sign => not row.names(sign.sign)) + signs
+// The old signs that come down, in the layout's order, and the new ones, in driving order. Both are
+// empty if nothing changes.
+pub data Renewal { taken_down: List<Sign> = [], set: List<Sign> = [] }
+
+// Puts a fresh series in place of the posted signs that the row names, and keeps the others. Where
+// no series will do, they all stay.
+pub fn renew(edit posted: List<Sign>, row: Row, ruler: Ruler, queue_ft: Int) -> Renewal {
+  set = fresh(row, ruler, queue_ft) else return Renewal {}
+  var taken_down = List<Sign>()
+  for sign in take replace(edit posted, []) {
+    if row.names(sign.sign) { taken_down.push(sign) } else { posted.push(sign) }
+  }
+
+  posted.extend(set)
+  Renewal { taken_down, set }
 }

@@ -27,9 +27,19 @@ test "a gap with no max_ft takes all that's left" {
 }
 
 test "a fresh series replaces every sign that the row names, wherever it stood" {
-  before = posted([(2900, "LOOSE GRAVEL"), (3100, "flagger ahead "), (10, "FLAGGER AHEAD")])
-  expect replace(before, main_row(), eastbound, 700)
-    == posted([(2900, "LOOSE GRAVEL")]) + series_at(1940, 2300, 2650)
+  var signs = posted([(2900, "LOOSE GRAVEL"), (3100, "flagger ahead "), (10, "FLAGGER AHEAD")])
+  expect renew(edit signs, main_row(), eastbound, 700) == Renewal {
+    taken_down: posted([(3100, "flagger ahead "), (10, "FLAGGER AHEAD")]),
+    set: series_at(1940, 2300, 2650),
+  }
+
+  expect signs == posted([(2900, "LOOSE GRAVEL")]) + series_at(1940, 2300, 2650)
+}
+
+test "no sign is taken down if no series will do" {
+  var signs = series_at(1950, 2300, 2650)
+  expect renew(edit signs, main_row(), eastbound, 2341) == Renewal {}
+  expect signs == series_at(1950, 2300, 2650)
 }
 
 test "no sign is set at a station that a layout can't hold" {

@@ -9,7 +9,7 @@ import ./tables { CycleSeconds, Row, Tables }
 
 // A flagger or junction, and the row that the road before it is held to. The queue ends `queue_ft`
 // before it, which is negative on a side road that the main road's queue doesn't reach.
-pub data Stop { row: Row, ruler: Ruler, queue_ft: Int }
+pub data Stop { row: read Row, ruler: Ruler, queue_ft: Int }
 
 // The traffic that a side road outside the zone joins.
 pub spec fn joined_heading(site: Layout, road: SideRoad) -> Heading {
@@ -80,6 +80,8 @@ pub spec fn Stop.has_warning(self, met: [Placed]) -> Bool {
 }
 
 pub fn on_main_road(site: Layout, agency: Tables, cycle: CycleSeconds, heading: Heading) -> Stop {
+  from agency
+
   claim succeeds == (safety.main_drive(site, agency, heading) is not none)
   claim if succeeds { result.is_on_main_road(site, agency, cycle, heading) }
 
@@ -91,6 +93,8 @@ pub fn on_main_road(site: Layout, agency: Tables, cycle: CycleSeconds, heading: 
 }
 
 pub fn on_side_road(site: Layout, agency: Tables, cycle: CycleSeconds, road: SideRoad) -> Stop {
+  from agency
+
   claim succeeds == (safety.side_drive(site, agency, road) is not none)
   claim if succeeds { result.is_on_side_road(site, agency, cycle, road) }
 

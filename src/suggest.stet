@@ -1,9 +1,9 @@
 // Answers --suggest with the layout that the search finds, or with what stands in the way.
 part proofs/agreement
 
-import ./check { Outcome }
+import ./check
 import ./layout { Layout, SideRoad }
-import ./pairs
+import ./pairs { Arrangement }
 import ./promises
 import ./queues
 import ./safety
@@ -11,7 +11,7 @@ import ./search { Search, Step, is_no_worse, is_suggestible, may_be_covered, pas
 import ./tables { CycleSeconds, Tables }
 import ./units { Name, Station }
 
-pub type Suggestion = found(Layout, Outcome) | overloaded | no_pair(Obstacles)
+pub type Suggestion = found(Arrangement) | overloaded | no_pair(Obstacles)
 
 // What stands in the way when no pair passes.
 pub data Obstacles {
@@ -44,11 +44,10 @@ pub fn find(site: Layout, agency: Tables, step: Step) -> Suggestion {
   proved require safety.has_every_row(site, agency)
 
   // A suggestion passes, keeps the whole zone, and changes nothing but flaggers and signs.
-  claim if result is :found(found, outcome) {
-    is_suggestible(site, agency, step, found)
-      and outcome.passes()
-      and outcome.flow.cycle_seconds is some(cycle)
-      and safety.is_cycle(found, agency.queues, cycle)
+  claim if result is :found(found) {
+    is_suggestible(site, agency, step, found.layout)
+      and safety.is_cycle(found.layout, agency.queues, found.cycle_seconds)
+      and if check.run(found.layout, agency) returns outcome { outcome.passes() }
   }
 
   // If any pair passes, there's a suggestion, and no such pair is better.
@@ -56,7 +55,7 @@ pub fn find(site: Layout, agency: Tables, step: Step) -> Suggestion {
     if promises.may_stand(site, :up, step, up)
         and promises.may_stand(site, :down, step, down)
         and passes_at(site, agency, up, down) {
-      result is :found(found, _) and is_no_worse(found, up, down)
+      result is :found(found) and is_no_worse(found.layout, up, down)
     }
   }
 
@@ -82,10 +81,7 @@ pub fn find(site: Layout, agency: Tables, step: Step) -> Suggestion {
   }
 
   searched = search.run(site, agency, step)
-  if searched.best is some(found) {
-    outcome = check.run(found, agency) catch _ { panic("a suggestion is never refused") }
-    return :found(found, outcome)
-  }
+  if searched.best is some(found) { return :found(found) }
 
   :no_pair(Obstacles {
     never_passed: never_passed(site, searched),
@@ -130,6 +126,5 @@ fn unplanned_seconds(site: Layout, agency: Tables, step: Step) -> CycleSeconds? 
   claim is_unplanned_cycle(site, agency, step, result)
 
   if site.cycle_seconds is none { return none }
-  found = try search.run(Layout { ..site, cycle_seconds: none }, agency, step).best
-  queues.flow(found, agency.queues).cycle_seconds
+  search.run(Layout { ..site, cycle_seconds: none }, agency, step).best?.cycle_seconds
 }

@@ -2,13 +2,13 @@ import ./layout { SideRoad }
 import ./samples { flat_road, ridge_road, sample_tables, series_at, side_road }
 
 fn zone(site: Layout, step: Step) -> (Station, Station)? {
-  :found(layout, outcome) = find(site, sample_tables(), step) else return none
-  expect outcome.passes()
-  (layout.up.flagger, layout.down.flagger)
+  :found(found) = find(site, sample_tables(), step) else return none
+  expect check.run(found.layout, sample_tables()).passes()
+  (found.layout.up.flagger, found.layout.down.flagger)
 }
 
 test "a layout that passes is suggested as it is" {
-  expect find(flat_road(), sample_tables(), 10) is :found(layout, _) and layout == flat_road()
+  expect find(flat_road(), sample_tables(), 10) is :found(found) and found.layout == flat_road()
 }
 
 test "the flagger moves just far enough to be seen" {
@@ -51,7 +51,7 @@ test "on a tie, up moves less" {
   agency.main_road[0].warning_sign = "ONE LANE ROAD AHEAD"
   agency.side_road_outside[0].warning_ft = 5000
   expect pairs.arrange(site, agency, 2900, 3800) is some(other)
-    and check.run(other, agency).passes()
-  expect find(site, agency, 100) is :found(found, _)
-    and (found.up.flagger, found.down.flagger) == (3000, 3900)
+    and check.run(other.layout, agency).passes()
+  expect find(site, agency, 100) is :found(found)
+    and (found.layout.up.flagger, found.layout.down.flagger) == (3000, 3900)
 }

@@ -17,7 +17,7 @@ type Answer = found(Layout) | overloaded | no_pair(List<Text>)
 fn answer(site: Layout, agency: Tables, step: Step) -> Answer {
   suggestion = suggest.find(site, agency, step)
   match suggestion {
-    :found(found, _) => :found(found)
+    :found(found) => :found(found.layout)
     :overloaded => :overloaded
     :no_pair(_) => :no_pair(advice.text(site, suggestion).trim().lines()[1..].map(line => "{line}"))
   }

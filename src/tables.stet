@@ -87,7 +87,7 @@ pub fn Tables.rows(self, kind: RoadKind) -> [Row] {
   }
 }
 
-pub fn Tables.row(self, kind: RoadKind, mph: Mph) -> Row {
+pub fn Tables.row(self, kind: RoadKind, mph: Mph) -> read Row {
   // Only a supplied row for exactly this speed will do.
   claim succeeds == @rows(kind).any(row => row.mph == mph)
   claim if succeeds { result.mph == mph and @rows(kind).has(result) }

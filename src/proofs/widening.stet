@@ -1,4 +1,5 @@
-// Shows that a longer zone never finds a cycle or a row that a shorter one lacked.
+// Shows that a longer zone never finds a cycle or a row that a shorter one lacked, and that new
+// signs make no difference to the cycle.
 part of pairs
 
 proof fn a_pass_needs_a_cycle_and_rows(
@@ -45,4 +46,13 @@ pub proof fn widening_mends_nothing(given: Layout, near: Layout, agency: Tables,
   } by {
     a_pass_needs_a_cycle_and_rows(given, near, far, agency, cycle)
   }
+}
+
+proof fn signs_leave_the_cycle(before: Layout, after: Layout, rules: QueueRules, cycle: Int) {
+  require has_only_new_signs(before, after), safety.is_cycle(before, rules, cycle)
+
+  claim safety.is_cycle(after, rules, cycle)
+
+  queues.turns_only_lengthen(before, after, rules)
+  queues.turns_only_lengthen(after, before, rules)
 }
