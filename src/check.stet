@@ -25,6 +25,14 @@ pub data Outcome { flow: Flow, checked: List<Checked> }
 pub fn Outcome.passes(self) -> Bool { @checked.all(one => one.problems.is_empty()) }
 
 pub fn run(site: Layout, agency: Tables) -> Outcome {
+  // A layout passes exactly when it's safe with its cycle's queues. That's the planned cycle, or
+  // else the shortest, and nothing is safe if it doesn't clear the traffic.
+  claim if succeeds {
+    cycle = result.flow.cycle_seconds
+    safety.is_cycle(site, agency.queues, cycle)
+      and result.passes() == safety.layout_is_safe(site, agency, cycle)
+  }
+
   // Input that can't be checked is refused, and any other gets a verdict.
   claim succeeds == safety.is_checkable(site, agency)
 
@@ -65,31 +73,12 @@ pub fn run(site: Layout, agency: Tables) -> Outcome {
     }
   }
 
-  claim if succeeds {
-    result.passes() == safety.layout_is_safe(site, agency, result.flow.cycle_seconds)
-  }
-
   // An overloaded lane never passes.
   claim if succeeds and result.passes() {
     safety.arriving_vph(site) <= result.flow.capacity_vph
       and safety.arriving_vph(site) < agency.queues.lane_vph
       and result.flow.cycle_seconds is some(cycle)
       and safety.can_clear(site, agency.queues, cycle)
-  }
-
-  claim if succeeds {
-    safety.is_cycle(site, agency.queues, result.flow.cycle_seconds)
-  }
-
-  // With a planned cycle, a pass means that this very cycle clears the traffic, and that every road
-  // is safe with its queues. With none, it's the shortest cycle that's checked.
-  claim if succeeds {
-    match site.cycle_seconds {
-      some(planned) => result.passes()
-        == (safety.can_clear(site, agency.queues, planned)
-          and safety.layout_is_safe(site, agency, planned))
-      none => safety.is_shortest_cycle(site, agency.queues, result.flow.cycle_seconds)
-    }
   }
 
   // Nobody can drive into the work zone from a side road with no sign or no flagger.
