@@ -103,21 +103,6 @@ pub proof fn no_entrance_is_unsigned(site: Layout, agency: Tables, cycle: Int, r
   }
 }
 
-// Nobody is taken to see through a hill that's as high as both their eye and what they look for.
-pub proof fn nobody_sees_through_a_hill(
-  drive: Drive,
-  height: Height,
-  target: Int,
-  hill: Int,
-  driver: Int,
-) {
-  require target < hill < driver
-  require drive.level(hill) >= drive.level(target) + height.units
-  require drive.level(hill) >= drive.level(driver) + drive.heights.eye_ft.units
-
-  claim not drive.sees(height, target, driver)
-}
-
 // No ground between these two stations is as high as both the driver's eye and the target's top.
 spec fn no_hill_between(
   points: Profile,
@@ -136,6 +121,7 @@ spec fn no_hill_between(
   }
 }
 
+// Nobody is taken to see through a hill that's as high as both their eye and what they look for.
 proof fn what_is_seen_is_behind_no_hill(drive: Drive, height: Height, target: Int, driver: Int) {
   require target < driver, drive.sees(height, target, driver)
 
