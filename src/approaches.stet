@@ -273,9 +273,8 @@ fn Scene.side_road_outside(self, road: SideRoad, heading: Heading) -> Approach {
   track = Track { road: :side, ruler: road.ruler(), onward_ft: junction_ft }
   own = signing_on(track, road.signs, row)
   passed = through.signing.joined_at(junction_ft)
-  (signing, queue_end, own_queue_ft): (Signing, Spot?, Int?) = match warning_for(
-    own, passed, through.queue_end, junction_ft,
-  ) {
+  warning = warning_for(own, passed, through.queue_end, junction_ft)
+  (signing, queue_end, own_queue_ft): (Signing, Spot?, Int?) = match warning {
     :own_queue => {
       queue_ft = @queue_ft(road.vph)
       (own, queue_ft.map(feet => track.spot(feet)), queue_ft)
