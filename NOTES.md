@@ -20,23 +20,25 @@
 - A field that isn't known is refused with exit code 2.
 - A sign that isn't in the row, or that stands at or past the flagger, is listed as not counted. It's no warning, and no fault either.
 - A sign may be repeated. Every copy has to be in order, and is spaced to the first copy of the next sign. Two different signs at one station are out of order.
-- A `warning_sign` is matched as sign names are, and the report spells it as the row's list does.
+- A `warning_sign` is matched as sign names are, and the report spells it as the row's list does. An unknown one is refused even in a row that no approach uses.
 - `warning_ft` is measured from the first counted copy that the approach's drivers pass. If they pass none, the report has the missing sign or the lack of warning, and says nothing of the queue's distance unless the queue is endless.
 - A distance equal to the table's passes.
 - Ground is worked out at each whole foot. A sight line that touches it is blocked, and the view has to be unbroken for the whole sight distance.
 - Where a profile is too short, the part that it covers is traced, and the report asks for just the stations that are missing.
+- A side road's turn adds the distance from its flagger to the junction, or 0 if it has none. Each turn's drive is rounded up once, to whole seconds.
+- The report measures a side road's own queue from the main road's flagger, if that road joins outside the zone.
 - A queue holds at least one vehicle, even where the count is zero.
 - When the lane is overloaded, signs and the view of the head of each queue are checked. The endless queue reaches every junction, so each side road needs its own signs.
 - If the time lost between turns is more than the longest cycle, the lane is overloaded even where every count is zero.
-- If no cycle that the agency allows can clear the traffic, the report's second line ends with "OVER CAPACITY.", whether or not a cycle is planned.
+- If no cycle that the agency allows can clear the traffic, the report's second line ends with "OVER CAPACITY.", whether or not a cycle is planned. Otherwise it gives the cycle, and if a planned one is too short, a third line gives the shortest. The capacity is always what the agency's longest cycle can clear.
 - A junction at a flagger's station is inside the zone.
 - A refusal for a flagger outside the zone names the first such road.
 - For a repeated name, `up` comes first, then `down`, then the side roads in order. The message spells the name as the later approach does.
 - A refusal gives the line at fault, unless it's for a rule that spans a whole file or both files. In a list, that's the line of the first station that doesn't rise, or the first speed or sign that repeats an earlier one, and the message names it.
-- All the traffic of a side road outside the zone is taken to turn toward the work, and lengthens that side's queue. Its sight lines along the main road are traced from the junction on, at the main road's sight distance, and never around the corner.
-- Such a road is judged by the main road's signs if its drivers pass a copy of every sign in the main road's row, the queue stops short of the junction, and it has no counted signs of its own. A sign right at the junction isn't passed. It then follows the main road's row for its `warning_ft` and `warning_sign`.
-- Otherwise it needs the `side_road_outside` signs. If the main road's queue reaches the junction, the side road gets a queue of its own, which its signs and sight lines have to cover. The report measures that queue from the main road's flagger.
 - A suggested sign may stand beyond the profile, since signs aren't traced. An approach fails at a pair where a new sign's station would be too large for a layout to hold.
+- If a new series needs more warning, the gap after the warning sign widens first, up to its `max_ft`, then the next toward the stop, and so on.
+- A suggestion gives each approach's flagger, then its old signs to take down, then its new ones. The old ones are in the layout's order and spelling, and are listed even if a new one goes at the same station.
 - A new series replaces even an old sign that stood past the flagger. In a saved layout it comes after the signs that stay.
 - An approach counts as passing at a pair even if others fail there. So when each passes somewhere, but never all at once, "No suggestion" names none of them.
+- After those names come the missing rows, whatever else is wrong with the pairs that cover those junctions. Last is the cycle of the suggestion that there would be with no `cycle_seconds`, whose layout isn't saved. An overloaded lane gets none of these lines.
 - `--save` refuses a name that's taken, even by a folder or a broken link, and even if there's nothing to suggest. If the write fails, the report and the suggestion are still printed.
