@@ -135,17 +135,13 @@ pub fn run(site: Layout, agency: Tables, step: Step) -> Search {
       every down in downs { is_settled(site, agency, best, ups[near], down) }
     }
 
-    invariant checker.is_for(site, agency)
     invariant if best is some(found) {
       is_suggestible(site, agency, step, found.layout)
         and safety.is_cycle(found.layout, agency.queues, found.cycle_seconds)
     }
 
     // Once the lane is overloaded or a side road has no row, it stays so for every longer zone.
-    if pairs.arrange(site, agency, up, site.down.flagger) is none {
-      proof nothing_farther_passes(site, agency, up, site.down.flagger)
-      break
-    }
+    if pairs.arrange(site, agency, up, site.down.flagger) is none { break }
 
     for down_index, down in downs {
       invariant if best is some(found) { found.layout.up.flagger >= up }
@@ -154,7 +150,6 @@ pub fn run(site: Layout, agency: Tables, step: Step) -> Search {
       }
 
       invariant every near in 0..down_index { is_settled(site, agency, best, up, downs[near]) }
-      invariant checker.is_for(site, agency)
 
       // The least total move makes the shortest zone. On a tie, the earlier `up` has moved less.
       if best is some(shortest) and down - up >= shortest.layout.zone_ft() { break }

@@ -69,6 +69,8 @@ proof fn a_side_road_stays_safe(
 
   spec heading: Heading = if safety.feeds(site, road, :up) { :up } else { :down }
   spec vph = safety.stopped_vph(site, heading)
+
+  // A shorter cycle never makes the main road's queue reach a junction that it didn't.
   queues_only_shorten(vph, short, long, agency.queues)
   if safety.main_drive(site, agency, heading) is some(main) {
     spec near = whole_stretch(main, safety.queue_ft(vph, short, agency.queues))

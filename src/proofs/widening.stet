@@ -17,6 +17,8 @@ proof fn a_pass_needs_a_cycle_and_rows(
     and if safety.has_every_row(given, agency) { safety.has_every_row(near, agency) }
 
   queues.turns_only_lengthen(near, far, agency.queues)
+
+  // So any cycle that clears the longer zone clears the shorter one.
   prove every seconds in 1..=3600 {
     if safety.can_clear(far, agency.queues, seconds) {
       safety.can_clear(near, agency.queues, seconds)
